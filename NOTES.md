@@ -1,0 +1,12 @@
+# Notes
+
+## Open questions about the spec
+- **Which degree does the limit apply to?** A result's own degree isn't known until the work is done, and the spec wants a refusal before it begins. So the limit applies to the polynomial that the operation has to build. √2 × √2 is refused under a limit of 3, since it builds one of degree 4, though the answer is 2.
+- **May the integer type have a fixed width?** The spec only says that users bring one. Even small examples need integers of over 64 bits along the way, so the type should have no bound. One that has a bound must panic when it overflows.
+
+## Rules that must always hold
+1. A number's interval contains exactly one root of its polynomial.
+2. Two numbers are equal only when they're the same number, however close they are, and the same number is always equal to itself, however it was reached.
+3. Arithmetic gives the true result, and never another root of the same polynomial.
+4. Comparisons, floors and decimal digits are never off, even in the last place.
+5. An operation that would pass my degree limit is refused before the work begins, and no other is refused for its degree.
