@@ -2,6 +2,7 @@
 
 import big { Integer }
 import ./integral { Integral }
+import ./polynomial { Polynomial }
 
 pub fn int(n: Int) -> Integer { Integer.from_int(n) }
 
@@ -20,4 +21,15 @@ pub Basic is Integral {
   fn floor_div(self, divisor: Basic) -> Basic {
     Basic { inner: @inner.div_rounded(divisor.inner, :floor) else panic("divided by 0") }
   }
+}
+
+// A coefficient or a point that's small enough for generated values to coincide often.
+pub type Small = Int where -9 <= it <= 9
+
+pub fn poly(coefficients: [Int]) -> Polynomial<Integer> { Polynomial.from_ints(coefficients) }
+
+pub fn product(factors: [Polynomial<Integer>]) -> Polynomial<Integer> {
+  var total = poly([1])
+  for factor in factors { total = total.mul(factor) }
+  total
 }

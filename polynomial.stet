@@ -1,0 +1,178 @@
+// Polynomials in one variable, with integer coefficients.
+
+import ./integral { Integral, centered_mod, magnitude, negated, power_of_two }
+
+// The coefficients start with the constant term. The last one isn't 0, so the zero polynomial has
+// none.
+pub type Polynomial<I: Integral> { pub readonly coefficients: List<I> }
+
+pub fn Polynomial.new(take coefficients: List<I>) -> Polynomial<I> {
+  var kept = coefficients
+  while kept.last() is some(last) and last.sign() == 0 { kept.truncate(kept.size - 1) }
+  Polynomial { coefficients: kept }
+}
+
+pub fn Polynomial.from_ints(coefficients: [Int]) -> Polynomial<I> {
+  Polynomial.new(coefficients.map(n => I.from_int(n)))
+}
+
+// The zero polynomial's degree is -1.
+pub fn Polynomial.degree(self) -> Int { @coefficients.size - 1 }
+
+pub fn Polynomial.is_zero(self) -> Bool { @coefficients.is_empty() }
+
+pub fn Polynomial.leading(self) -> I { @coefficients[@degree()] }
+
+// Returns the coefficient of x^power, which is 0 beyond the degree.
+pub fn Polynomial.coefficient(self, power: Size) -> I {
+  if power > @degree() { I.from_int(0) } else { @coefficients[power] }
+}
+
+pub fn Polynomial.equals(self, other: Polynomial<I>) -> Bool {
+  if @degree() != other.degree() { return false }
+  for i, coefficient in @coefficients {
+    if coefficient.compare(other.coefficients[i]) != 0 { return false }
+  }
+
+  true
+}
+
+// Returns the sum of the coefficients' magnitudes.
+pub fn Polynomial.norm(self) -> I {
+  var total = I.from_int(0)
+  for coefficient in @coefficients { total = total.add(magnitude(coefficient)) }
+  total
+}
+
+pub fn Polynomial.add(self, other: Polynomial<I>) -> Polynomial<I> {
+  size = max(@coefficients.size, other.coefficients.size)
+  Polynomial.new(List.filled_by(size, i => @coefficient(i).add(other.coefficient(i))))
+}
+
+pub fn Polynomial.sub(self, other: Polynomial<I>) -> Polynomial<I> {
+  size = max(@coefficients.size, other.coefficients.size)
+  Polynomial.new(List.filled_by(size, i => @coefficient(i).sub(other.coefficient(i))))
+}
+
+pub fn Polynomial.mul(self, other: Polynomial<I>) -> Polynomial<I> {
+  var product = List.filled(@coefficients.size + other.coefficients.size, I.from_int(0))
+  for i, a in @coefficients {
+    if a.sign() == 0 { continue }
+    for j, b in other.coefficients { product[i + j] = product[i + j].add(a.mul(b)) }
+  }
+
+  Polynomial.new(product)
+}
+
+pub fn Polynomial.times(self, factor: I) -> Polynomial<I> {
+  Polynomial.new(@coefficients.map(coefficient => coefficient.mul(factor)))
+}
+
+pub fn Polynomial.derivative(self) -> Polynomial<I> {
+  Polynomial.new(
+    List.filled_by(max(@degree(), 0), i => @coefficients[i + 1].mul(I.from_int(i + 1)))
+  )
+}
+
+// Returns the value at numerator / denominator, times denominator^degree to make it whole.
+pub fn Polynomial.scaled_value(self, numerator: I, denominator: I) -> I {
+  var value = I.from_int(0), scale = I.from_int(1)
+  for i, coefficient in reverse @coefficients {
+    value = value.mul(numerator).add(coefficient.mul(scale))
+    if i > 0 { scale = scale.mul(denominator) }
+  }
+
+  value
+}
+
+// Returns the polynomial with the same roots whose coefficients have no common factor, and whose
+// leading one is positive.
+pub fn Polynomial.primitive(self) -> Polynomial<I> {
+  if @is_zero() { return self }
+
+  var common = I.from_int(0)
+  for coefficient in reverse @coefficients { common = coefficient.gcd(common) }
+  if @leading().sign() < 0 { common = negated(common) }
+  Polynomial.new(@coefficients.map(coefficient => coefficient.floor_div(common)))
+}
+
+// Returns the quotient, or none unless it has integer coefficients and leaves no remainder.
+pub fn Polynomial.exact_div(self, divisor: Polynomial<I>) -> Polynomial<I>? {
+  require not divisor.is_zero()
+
+  var rest = copy @coefficients
+  var quotient = List.filled(max(@degree() - divisor.degree() + 1, 0), I.from_int(0))
+  for shift in reverse 0..quotient.size {
+    term = rest[shift + divisor.degree()].floor_div(divisor.leading())
+    for i, coefficient in divisor.coefficients {
+      rest[shift + i] = rest[shift + i].sub(term.mul(coefficient))
+    }
+
+    if rest[shift + divisor.degree()].sign() != 0 { return none }
+    quotient[shift] = term
+  }
+
+  if rest.any(coefficient => coefficient.sign() != 0) { return none }
+  Polynomial.new(quotient)
+}
+
+// Returns the primitive polynomial that has each of this one's roots just once.
+pub fn Polynomial.square_free(self) -> Polynomial<I> {
+  require not @is_zero()
+
+  whole = @primitive()
+  if whole.degree() <= 1 { return whole }
+  whole.exact_div(gcd(whole, whole.derivative())) else panic("a gcd divides its arguments")
+}
+
+// Returns the primitive greatest common divisor, by the method of Char, Geddes and Gonnet. It takes
+// the gcd of the two values at a large integer, and reads its digits as coefficients. At a base of
+// over twice either norm, a guess that divides both is the answer, and a large enough base always
+// gives one.
+fn gcd<I: Integral>(a: Polynomial<I>, b: Polynomial<I>) -> Polynomial<I> {
+  one = I.from_int(1)
+  var bits = a.norm().bit_length() + 8
+  loop {
+    base = power_of_two<I>(bits)
+    common = a.scaled_value(base, one).gcd(b.scaled_value(base, one))
+    guess = from_digits(common, base).primitive()
+    if a.exact_div(guess) is not none and b.exact_div(guess) is not none { return guess }
+    bits *= 2
+  }
+}
+
+// Returns the polynomial with the smallest coefficients that has this value at `base`.
+fn from_digits<I: Integral>(value: I, base: I) -> Polynomial<I> {
+  var digits = List<I>(), rest = copy value
+  while rest.sign() != 0 {
+    digit = centered_mod(rest, base)
+    rest = rest.sub(digit).floor_div(base)
+    digits.push(digit)
+  }
+
+  Polynomial.new(digits)
+}
+
+// Prints as in "3x^2 - x + 5".
+pub Polynomial<I: Integral> is Shown {
+  fn text(self) -> Text {
+    if @is_zero() { return "0" }
+
+    var text = ""
+    for power, coefficient in reverse @coefficients {
+      if coefficient.sign() == 0 { continue }
+      if power < @degree() {
+        text.add(if coefficient.sign() < 0 { " - " } else { " + " })
+      } else if coefficient.sign() < 0 {
+        text.add("-")
+      }
+
+      digits = magnitude(coefficient).decimal()
+      if digits != "1" or power == 0 { text.add(digits) }
+      if power >= 1 { text.add("x") }
+      if power >= 2 { text.add("^{power}") }
+    }
+
+    text
+  }
+}
