@@ -33,3 +33,11 @@ pub fn product(factors: [Polynomial<Integer>]) -> Polynomial<Integer> {
   for factor in factors { total = total.mul(factor) }
   total
 }
+
+pub type Terms = List<Small> where it.size <= 6
+
+// Returns a polynomial of degree `terms.size + 1` that has no factors, by Eisenstein's criterion:
+// 2 divides every coefficient but the leading one, and 4 doesn't divide the constant.
+pub fn irreducible(constant: Small, terms: [Small], leading: Small) -> Polynomial<Integer> {
+  poly([4 * constant + 2].list() + terms.map(term => 2 * term) + [2 * leading + 1]).primitive()
+}
