@@ -7,6 +7,9 @@ pub data Interval<I: Integral> { low: I, high: I, bits: Size }
 
 pub fn Interval.denominator(self) -> I { power_of_two(@bits) }
 
+// Returns how many binary places are known: the interval is less than 1 / 2^precision wide.
+pub fn Interval.precision(self) -> Int { @bits - @high.sub(@low).bit_length() }
+
 // Returns the interval with each end moved out by 1 / 2^bits, so that all of this one is strictly
 // inside it.
 pub fn Interval.widened(self) -> Interval<I> {
