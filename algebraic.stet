@@ -4,11 +4,12 @@ pub module
 
 import big { Integer }
 import ./factoring/factor { irreducible_factors }
-import ./integral { Integral, negated, plus, power_of_two }
+import ./integral { Integral, negated, plus, power, power_of_two }
 import ./interval { Interval }
 import ./isolate { isolate_roots, isolates }
 import ./narrow { narrow }
 import ./polynomial { Polynomial }
+import ./rounding { rounds_up, with_point }
 
 // The one root that a polynomial has in an interval. The polynomial is primitive and irreducible,
 // so it's the number's minimal polynomial, and equal numbers have the same one.
@@ -165,6 +166,43 @@ fn Algebraic.compare_fraction(self, numerator: I, denominator: I) -> Int {
   // Within the interval, the polynomial keeps the sign that it starts with until the root.
   sign = @polynomial.scaled_value(numerator, denominator).sign()
   sign * @polynomial.scaled_value(@interval.low, @interval.denominator()).sign()
+}
+
+// Rounding and printing them
+
+pub fn Algebraic.floor(self) -> I { @floor_times(I.from_int(1)) }
+
+pub fn Algebraic.ceil(self) -> I { @round(:ceiling) }
+
+pub fn Algebraic.round(self, rounding: Round) -> I { @round_times(I.from_int(1), rounding) }
+
+// Returns the number in decimal, with this many digits after the point. By default the rest are cut
+// off, so each digit is the number's own. A result of zero has no minus sign.
+pub fn Algebraic.digits(self, places: Size, rounding: Round = :down) -> Text {
+  with_point(@round_times(power(I.from_int(10), u64(places)), rounding).decimal(), places)
+}
+
+// Prints as "-3", "22/7" or "1.414213... (a root of x^2 - 2)".
+pub Algebraic<I: Integral> is Shown {
+  fn text(self) -> Text {
+    if @to_fraction() is some((numerator, denominator)) {
+      below = if denominator.to_int() == 1 { "" } else { "/{denominator.decimal()}" }
+      return "{numerator.decimal()}{below}"
+    }
+
+    sign = if @sign() < 0 { "-" } else { "" }
+    "{sign}{@digits(6).trim_prefix("-")}... (a root of {@polynomial})"
+  }
+}
+
+// Rounds the number times a positive scale.
+fn Algebraic.round_times(self, scale: I, rounding: Round) -> I {
+  floor = @floor_times(scale)
+  if @compare_fraction(floor, scale) == 0 { return floor }
+
+  is_odd = floor.floor_mod(I.from_int(2)).sign() != 0
+  versus_half = @compare_fraction(plus(floor.add(floor), 1), scale.add(scale))
+  if rounds_up(rounding, floor.sign() < 0, is_odd, versus_half) { plus(floor, 1) } else { floor }
 }
 
 // Returns the floor of the number times a positive scale.

@@ -1,3 +1,4 @@
+import big
 import ./helpers { Small, Terms, int, poly }
 import ./sturm { count_all_roots, count_roots, sign_at }
 
@@ -76,4 +77,46 @@ test "a constant has no roots, unless it's zero" {
 test "a polynomial above the limit is refused, and zeros at its top don't count" {
   expect Real.roots([-2, 0, 0, 1], 2) fails DegreeTooHigh { degree: 3, max_degree: 2 }
   expect Real.roots([-2, 0, 0, 1, 0, 0], 3).size == 1
+}
+
+test "a fraction rounds as integer division does" {
+  (numerator, denominator, rounding) = (each(-10..11), each(1, 4), each(Round.all))
+  x = Real.from_fraction(numerator, denominator)
+  expect x.round(rounding) == int(numerator).div_rounded(int(denominator), rounding)
+  expect x.floor() == int(numerator.floor_div(denominator))
+  expect x.ceil() == int(numerator.ceil_div(denominator))
+}
+
+test "a square root's digits are those of the integer square root" (n: u32, places: u8) {
+  if n == 0 { return }
+  [negative, positive] = Real.roots([-Int(n), 0, 1], limit) else panic("expected two roots")
+  expected = int(n).mul(int(100).pow(places)).magnitude.sqrt().to_integer()
+  expect big.Integer.parse_decimal(positive.digits(places).replace(".", "")) == expected
+  expect negative.digits(places) == "-{positive.digits(places)}"
+  expect positive.floor() == int(Int(n).isqrt()) and negative.ceil() == int(-Int(n).isqrt())
+}
+
+test "digits are cut off unless a rounding is given" {
+  x = Real.roots([-1, -1, 0, 0, 0, 1], limit)[0]
+  expect x.digits(20) == "1.16730397826141868425"
+  expect x.digits(20, :half_even) == "1.16730397826141868426"
+  expect Real.from_fraction(-1, 8).digits(2, :half_even) == "-0.12"
+  expect Real.from_fraction(-1, 8).digits(5) == "-0.12500"
+  expect Real.from_fraction(-1, 800).digits(2) == "0.00"
+  expect Real.from_fraction(999, 100).digits(1, :half_up) == "10.0"
+}
+
+test "a floor is right just below and just above an integer" {
+  huge = int(10).pow(100)
+  for (offset, floor) in [(-1, huge.sub_int(1)), (0, huge), (1, huge)] {
+    square = huge.mul(huge).add_int(offset)
+    expect Real.roots_big([square.neg(), int(0), int(1)], limit)[1].floor() == floor
+  }
+}
+
+test "a number prints as a fraction, or as digits and its polynomial" {
+  expect "{Real.from_int(-3)} {Real.from_fraction(44, 14)}" == "-3 22/7"
+  expect "{Real.roots([-2, 0, 1], limit)[1]}" == "1.414213... (a root of x^2 - 2)"
+  tiny = Real.roots([-2, 0, 10.pow(14)], limit)[0]
+  expect "{tiny}" == "-0.000000... (a root of 50000000000000x^2 - 1)"
 }
