@@ -2,7 +2,7 @@
 
 import ./integral { Integral, negated, power_of_two }
 import ./interval { Interval }
-import ./polynomial { Polynomial }
+import ./polynomial { Polynomial, stretch }
 
 // Returns true only if the polynomial has exactly one root in the interval, and changes its sign
 // there. It's true of every small enough interval around a root that isn't repeated.
@@ -37,15 +37,6 @@ pub fn most_roots<I: Integral>(polynomial: Polynomial<I>, interval: Interval<I>)
 fn translate<I: Integral>(edit terms: [I], offset: I) {
   for done in 1..terms.size {
     for i in reverse done..terms.size { terms[i - 1] = terms[i - 1].add(terms[i].mul(offset)) }
-  }
-}
-
-// Replaces x with x * factor.
-fn stretch<I: Integral>(edit terms: [I], factor: I) {
-  var scale = I.from_int(1)
-  for edit term in terms {
-    term = term.mul(scale)
-    scale = scale.mul(factor)
   }
 }
 

@@ -74,6 +74,15 @@ pub fn Polynomial.derivative(self) -> Polynomial<I> {
   )
 }
 
+// Replaces x with x * factor, in a polynomial's coefficients.
+pub fn stretch<I: Integral>(edit terms: [I], factor: I) {
+  var scale = I.from_int(1)
+  for edit term in terms {
+    term = term.mul(scale)
+    scale = scale.mul(factor)
+  }
+}
+
 // Returns the value at numerator / denominator, times denominator^degree to make it whole.
 pub fn Polynomial.scaled_value(self, numerator: I, denominator: I) -> I {
   var value = I.from_int(0), scale = I.from_int(1)

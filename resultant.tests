@@ -1,0 +1,62 @@
+import big { Integer }
+import ./helpers { Small, poly }
+
+type Lower = List<Small> where 1 <= it.size <= 3
+type Leading = Int where 1 <= it <= 12
+
+// The resultant by its definition, as the determinant of Sylvester's matrix. Each argument lists
+// the coefficients of a polynomial in y, which are themselves polynomials in x.
+fn sylvester(a: [Polynomial<Integer>], b: [Polynomial<Integer>]) -> Polynomial<Integer> {
+  size = a.size + b.size - 2
+  rows = List.filled_by(b.size - 1, shift => shifted(a, shift, size))
+    + List.filled_by(a.size - 1, shift => shifted(b, shift, size))
+  determinant(rows).primitive()
+}
+
+fn shifted(entries: [Polynomial<Integer>], shift: Int, size: Int) -> List<Polynomial<Integer>> {
+  List.filled(shift, poly([])) + entries + List.filled(size - shift - entries.size, poly([]))
+}
+
+fn determinant(rows: [List<Polynomial<Integer>>]) -> Polynomial<Integer> {
+  if rows.is_empty() { return poly([1]) }
+
+  var total = poly([])
+  for i, row in rows {
+    if row[0].is_zero() { continue }
+    term = row[0].mul(determinant((rows[..i] + rows[i + 1..]).map(other => copy other[1..])))
+    total = if i % 2 == 0 { total.add(term) } else { total.sub(term) }
+  }
+
+  total
+}
+
+fn constants(coefficients: [Int]) -> List<Polynomial<Integer>> { coefficients.map(c => poly([c])) }
+
+fn choose(n: Int, k: Int) -> Int {
+  if k == 0 { 1 } else { choose(n - 1, k - 1) * n / k }
+}
+
+test "a sum's polynomial is Sylvester's resultant" (a: Lower, b: Lower, s: Leading, t: Leading) {
+  p: List<Int> = a + [s]
+  q: List<Int> = b + [t]
+  at_x_minus_y = List.filled_by(q.size, j => {
+    poly(List.filled_by(q.size - j, i => q[i + j] * choose(i + j, j) * (-1).pow(j)))
+  })
+
+  expect of_sum(poly(p), poly(q)) == sylvester(constants(p), at_x_minus_y)
+}
+
+test "a product's polynomial is Sylvester's resultant" (
+  a: Lower,
+  b: Lower,
+  s: Leading,
+  t: Leading,
+) {
+  p: List<Int> = a + [s]
+  q: List<Int> = b + [t]
+  at_x_over_y = List.filled_by(q.size, i => poly(List.filled(i, 0) + [q[i]])).reversed()
+  expect of_product(poly(p), poly(q)) == sylvester(constants(p), at_x_over_y)
+}
+
+expect of_negation(poly([-2, 5, 7, 1])) == poly([2, 5, -7, 1])
+expect of_reciprocal(poly([-2, 5, 7, 1])) == poly([-1, -7, -5, 2])
