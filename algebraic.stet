@@ -6,9 +6,10 @@ import big { Integer }
 import ./factoring/factor { irreducible_factors }
 import ./integral { Integral, negated, plus, power, power_of_two }
 import ./interval { Interval }
-import ./isolate { isolate_roots, isolates }
+import ./isolate { isolate_roots, isolates, most_roots }
 import ./narrow { narrow }
 import ./polynomial { Polynomial }
+import ./resultant
 import ./rounding { rounds_up, with_point }
 
 // The one root that a polynomial has in an interval. The polynomial is primitive and irreducible,
@@ -120,6 +121,87 @@ pub fn Algebraic.bounds(self) -> (Algebraic<I>, Algebraic<I>) {
 // Returns the numerator and the positive denominator in lowest terms, or none if it's irrational.
 pub fn Algebraic.to_fraction(self) -> (I, I)? {
   if @degree() == 1 { (negated(@polynomial.coefficient(0)), @polynomial.leading()) } else { none }
+}
+
+// Arithmetic
+//
+// An operation on two numbers builds a polynomial whose degree is the product of theirs, and is
+// refused if that's above the limit.
+
+pub fn Algebraic.add(self, other: Algebraic<I>, max_degree: DegreeLimit) -> Algebraic<I>
+    fails DegreeTooHigh {
+  check_degree(i128(@degree()) * other.degree(), max_degree)
+  candidates = @candidates(other, resultant.of_sum(@polynomial, other.polynomial))
+  single_out(candidates, bits => @enclosure(bits).add(other.enclosure(bits)))
+}
+
+pub fn Algebraic.sub(self, other: Algebraic<I>, max_degree: DegreeLimit) -> Algebraic<I>
+    fails DegreeTooHigh {
+  check_degree(i128(@degree()) * other.degree(), max_degree)
+  @add(other.neg(), max_degree)
+}
+
+pub fn Algebraic.mul(self, other: Algebraic<I>, max_degree: DegreeLimit) -> Algebraic<I>
+    fails DegreeTooHigh {
+  check_degree(i128(@degree()) * other.degree(), max_degree)
+  candidates = @candidates(other, resultant.of_product(@polynomial, other.polynomial))
+  single_out(candidates, bits => @enclosure(bits).mul(other.enclosure(bits)))
+}
+
+pub fn Algebraic.div(self, other: Algebraic<I>, max_degree: DegreeLimit) -> Algebraic<I>
+    fails DegreeTooHigh | Undefined {
+  check_degree(i128(@degree()) * other.degree(), max_degree)
+  @mul(other.reciprocal(), max_degree)
+}
+
+pub fn Algebraic.neg(self) -> Algebraic<I> {
+  single_out([resultant.of_negation(@polynomial)], bits => @enclosure(bits).neg())
+}
+
+pub fn Algebraic.abs(self) -> Algebraic<I> {
+  if @sign() < 0 { @neg() } else { self }
+}
+
+pub fn Algebraic.reciprocal(self) -> Algebraic<I> fails Undefined {
+  if @sign() == 0 { fail Undefined.division_by_zero }
+  single_out([resultant.of_reciprocal(@polynomial)], bits => @enclosure(bits).reciprocal())
+}
+
+// Returns the irreducible factors of two numbers' resultant.
+fn Algebraic.candidates(
+  self,
+  other: Algebraic<I>,
+  eliminated: Polynomial<I>,
+) -> List<Polynomial<I>> {
+  // A fraction only shifts or scales the other's roots, so there's just one factor to find.
+  if @degree() == 1 or other.degree() == 1 { return [eliminated.square_free()] }
+  irreducible_factors(eliminated)
+}
+
+// Returns the number that `enclose` closes in on as it's asked for more binary places, which has to
+// be a root of one of these irreducible polynomials. `enclose` gives none if it needs more places.
+fn single_out<I: Integral>(
+  take candidates: List<Polynomial<I>>,
+  enclose: fn(Size) -> Interval<I>?,
+) -> Algebraic<I> {
+  var remaining = candidates, bits = first_precision
+  loop {
+    if remaining is [only] and only.degree() == 1 { return rational(only) }
+
+    if enclose(bits)?.widened() is some(interval) {
+      remaining.retain(candidate => most_roots(candidate, interval) > 0)
+      if remaining.is_empty() { panic("the result is a root of one of the candidates") }
+      if remaining is [only] and checked(only, interval) is some(number) { return number }
+    }
+
+    bits *= 2
+  }
+}
+
+// Returns an interval around the number that's 1 / 2^bits wide.
+fn Algebraic.enclosure(self, bits: Size) -> Interval<I> {
+  low = @floor_times(power_of_two(bits))
+  Interval { high: plus(low, 1), low, bits }
 }
 
 // Comparing them

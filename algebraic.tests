@@ -120,3 +120,88 @@ test "a number prints as a fraction, or as digits and its polynomial" {
   tiny = Real.roots([-2, 0, 10.pow(14)], limit)[0]
   expect "{tiny}" == "-0.000000... (a root of 50000000000000x^2 - 1)"
 }
+
+// Arithmetic
+
+// Picks one of a polynomial's real roots, or a fraction if it has none.
+data Sample { constant: Small, linear: Small, square: Small, cube: Small, choice: u8 }
+
+fn Sample.number(self) -> Real {
+  terms = [@constant, @linear, @square, @cube]
+  roots = if terms.all(term => term == 0) { [] } else { Real.roots(terms, limit) }
+  if roots.is_empty() { Real.from_fraction(@choice, 7) } else { roots[Int(@choice) % roots.size] }
+}
+
+fn root_of(n: Int) -> Real { Real.roots([-n, 0, 1], limit)[1] }
+
+// The number in units of 10^-40.
+fn fixed(x: Real) -> big.Integer {
+  big.Integer.parse_decimal(x.digits(40).replace(".", "")) else panic("these are digits")
+}
+
+// Expects two amounts in units of 10^-40 to agree to 30 places.
+fn expect_near(a: big.Integer, b: big.Integer) {
+  expect a.sub(b).abs().compare(int(10).pow(10)) < 0
+}
+
+test "arithmetic agrees with that on the operands' digits" (a: Sample, b: Sample) {
+  (x, y) = (a.number(), b.number())
+  one = int(10).pow(40)
+  (sum, difference, product) = (x.add(y, limit), x.sub(y, limit), x.mul(y, limit))
+  expect_near(fixed(sum), fixed(x).add(fixed(y)))
+  expect_near(fixed(difference), fixed(x).sub(fixed(y)))
+  expect_near(fixed(product), fixed(x).mul(fixed(y)).floor_div(one))
+  expect fixed(x.neg()) == fixed(x).neg() and fixed(x.abs()) == fixed(x).abs()
+  expect difference.sign() == x.compare(y)
+  for result in [sum, difference, product, x.neg()] { expect_one_root(result) }
+
+  if y.sign() != 0 {
+    ratio = x.div(y, limit)
+    expect_near(fixed(ratio), fixed(x).mul(one).floor_div(fixed(y)))
+    expect_one_root(ratio)
+  }
+}
+
+test "the laws of arithmetic hold exactly" (a: Sample, b: Sample) {
+  (x, y) = (a.number(), b.number())
+  expect x.add(y, limit) == y.add(x, limit) and x.mul(y, limit) == y.mul(x, limit)
+  expect x.add(y, limit).sub(y, limit) == x
+  expect x.sub(x, limit) == Real.from_int(0)
+  expect x.mul(y.add(Real.from_int(1), limit), limit) == x.mul(y, limit).add(x, limit)
+  if y.sign() != 0 { expect x.div(y, limit).mul(y, limit) == x }
+}
+
+test "a result has the lowest degree that it can" {
+  sum = root_of(2).add(root_of(3), limit)
+  expect sum.coefficients() == [1, 0, -10, 0, 1].map(int)
+  expect sum.add(sum.reciprocal(), limit) == root_of(12)
+  expect root_of(2).mul(root_of(8), limit).to_fraction() == (int(4), int(1))
+  expect root_of(2).mul(Real.from_int(0), limit).to_fraction() == (int(0), int(1))
+}
+
+test "the right root is singled out when its neighbor is very close" {
+  // The polynomial of √2 + √3 / 10^60 has √2 - √3 / 10^60 as a root too.
+  tiny = root_of(3).div(Real.from_big(int(10).pow(60)), limit)
+  (above, below) = (root_of(2).add(tiny, limit), root_of(2).sub(tiny, limit))
+  expect above.coefficients() == below.coefficients()
+  expect above != below and above.compare(below) == 1
+  expect_one_root(above)
+  expect above.sub(root_of(2), limit) == tiny
+  expect tiny.reciprocal().mul(tiny, limit) == Real.from_int(1)
+}
+
+test "dividing by zero fails, however the zero was reached" {
+  zero = root_of(2).mul(root_of(3), limit).sub(root_of(6), limit)
+  expect root_of(5).div(zero, limit) fails Undefined.division_by_zero
+  expect zero.reciprocal() fails Undefined.division_by_zero
+}
+
+test "an operation is refused just when the product of the degrees is above the limit" {
+  (x, y) = (root_of(2), Real.roots([-2, 0, 0, 1], limit)[0])
+  expect x.add(y, 5) fails DegreeTooHigh { degree: 6, max_degree: 5 }
+  expect x.sub(y, 5) fails DegreeTooHigh { degree: 6, max_degree: 5 }
+  expect x.mul(y, 5) fails DegreeTooHigh { degree: 6, max_degree: 5 }
+  expect x.div(y, 5) fails DegreeTooHigh { degree: 6, max_degree: 5 }
+  expect [x.add(y, 6), x.sub(y, 6), x.mul(y, 6), x.div(y, 6)].all(z => z.degree() == 6)
+  expect x.mul(x, 3) fails DegreeTooHigh { degree: 4, max_degree: 3 }
+}

@@ -1,6 +1,6 @@
 // Intervals whose ends are fractions with a power of two below, so that they never need reducing.
 
-import ./integral { Integral, plus, power_of_two }
+import ./integral { Integral, ceil_div, negated, plus, power_of_two }
 
 // The numbers from low / 2^bits to high / 2^bits.
 pub data Interval<I: Integral> { low: I, high: I, bits: Size }
@@ -23,4 +23,43 @@ pub fn Interval.halves(self) -> (Interval<I>, Interval<I>) {
     Interval { low: @low.shl(1), high: middle, bits },
     Interval { low: middle, high: @high.shl(1), bits },
   )
+}
+
+// Arithmetic
+//
+// Each result has the answer for every number in the operands. It keeps their denominator, so its
+// ends are rounded outward.
+
+pub fn Interval.neg(self) -> Interval<I> {
+  Interval { low: negated(@high), high: negated(@low), bits: @bits }
+}
+
+pub fn Interval.add(self, other: Interval<I>) -> Interval<I> {
+  require @bits == other.bits
+
+  Interval { low: @low.add(other.low), high: @high.add(other.high), bits: @bits }
+}
+
+pub fn Interval.mul(self, other: Interval<I>) -> Interval<I> {
+  require @bits == other.bits
+
+  (least_at_low, most_at_low) = in_order(@low.mul(other.low), @low.mul(other.high))
+  (least_at_high, most_at_high) = in_order(@high.mul(other.low), @high.mul(other.high))
+  Interval {
+    low: in_order(least_at_low, least_at_high).0.floor_div(@denominator()),
+    high: ceil_div(in_order(most_at_low, most_at_high).1, @denominator()),
+    bits: @bits,
+  }
+}
+
+fn in_order<I: Integral>(take a: I, take b: I) -> (I, I) {
+  if a.compare(b) <= 0 { (a, b) } else { (b, a) }
+}
+
+// Returns none if the interval has 0 in it.
+pub fn Interval.reciprocal(self) -> Interval<I>? {
+  if @low.sign() * @high.sign() <= 0 { return none }
+
+  one = @denominator().mul(@denominator())
+  Interval { low: one.floor_div(@high), high: ceil_div(one, @low), bits: @bits }
 }
