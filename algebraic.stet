@@ -4,7 +4,7 @@ pub module
 
 import big { Integer }
 import ./factoring/factor { irreducible_factors }
-import ./integral { Integral, negated, plus, power, power_of_two }
+import ./integral { Integral, floor_root, negated, plus, power, power_of_two }
 import ./interval { Interval }
 import ./isolate { isolate_roots, isolates, most_roots }
 import ./narrow { narrow }
@@ -23,6 +23,9 @@ pub type Real = Algebraic<Integer>
 // The highest degree of polynomial that an operation may build.
 pub type DegreeLimit = Int where it >= 1
 
+// Which root to take: 2 for a square root, 3 for a cube root, and so on.
+pub type RootIndex = Int where it >= 1
+
 // An operation was refused, since it would have had to build a polynomial of this degree.
 pub data DegreeTooHigh { degree: i128, max_degree: DegreeLimit }
 
@@ -33,12 +36,13 @@ DegreeTooHigh is Shown {
 }
 
 // An operation has no answer.
-pub type Undefined = division_by_zero | zero_polynomial
+pub type Undefined = division_by_zero | even_root_of_negative | zero_polynomial
 
 Undefined is Shown {
   fn text(self) -> LogLine {
     match self {
       :division_by_zero => "division by zero"
+      :even_root_of_negative => "a negative number has no real root of an even index"
       :zero_polynomial => "every number is a root of the zero polynomial"
     }
   }
@@ -165,6 +169,38 @@ pub fn Algebraic.abs(self) -> Algebraic<I> {
 pub fn Algebraic.reciprocal(self) -> Algebraic<I> fails Undefined {
   if @sign() == 0 { fail Undefined.division_by_zero }
   single_out([resultant.of_reciprocal(@polynomial)], bits => @enclosure(bits).reciprocal())
+}
+
+// A power never has a higher degree than its base, so `x.pow(2)` works where `x.mul(x, …)` would be
+// refused. 0^0 is 1.
+pub fn Algebraic.pow(self, exponent: Int) -> Algebraic<I> fails Undefined {
+  base = if exponent < 0 { @reciprocal() } else { self }
+  count = u64(i128(exponent).abs())
+
+  // The resultant is a power of the result's minimal polynomial.
+  minimal = resultant.of_power(base.polynomial, count).square_free()
+  single_out([minimal], bits => base.enclosure(bits).pow(count))
+}
+
+pub fn Algebraic.sqrt(self, max_degree: DegreeLimit) -> Algebraic<I>
+    fails DegreeTooHigh | Undefined {
+  @root(2, max_degree)
+}
+
+// Returns the real root that has the same sign as this number. It builds a polynomial of `index`
+// times the number's degree.
+pub fn Algebraic.root(self, index: RootIndex, max_degree: DegreeLimit) -> Algebraic<I>
+    fails DegreeTooHigh | Undefined {
+  check_degree(i128(@degree()) * index, max_degree)
+  is_negative = @sign() < 0
+  if is_negative and index % 2 == 0 { fail Undefined.even_root_of_negative }
+
+  size = @abs()
+  single_out(irreducible_factors(resultant.of_root(@polynomial, index)), bits => {
+    low = floor_root(size.enclosure(bits * index).low, index)
+    interval = Interval { high: plus(low, 1), low, bits }
+    if is_negative { interval.neg() } else { interval }
+  })
 }
 
 // Returns the irreducible factors of two numbers' resultant.

@@ -205,3 +205,62 @@ test "an operation is refused just when the product of the degrees is above the 
   expect [x.add(y, 6), x.sub(y, 6), x.mul(y, 6), x.div(y, 6)].all(z => z.degree() == 6)
   expect x.mul(x, 3) fails DegreeTooHigh { degree: 4, max_degree: 3 }
 }
+
+// Powers and roots
+
+fn whole(n: Int) -> Real { Real.from_int(n) }
+
+test "a power is repeated multiplication" (a: Sample) {
+  x = a.number()
+  var product = whole(1)
+  for exponent in 0..5 {
+    expect x.pow(exponent) == product
+    if x.sign() != 0 { expect x.pow(-exponent) == product.reciprocal() }
+    product = product.mul(x, limit)
+  }
+}
+
+test "a power undoes a root, which keeps the number's sign" (a: Sample) {
+  (x, index) = (a.number(), each(1..6))
+  if x.sign() < 0 and index % 2 == 0 {
+    expect x.root(index, limit) fails Undefined.even_root_of_negative
+    return
+  }
+
+  root = x.root(index, limit)
+  expect root.pow(index) == x and root.sign() == x.sign()
+  expect x.pow(index).root(index, limit) == x
+  expect_one_root(root)
+}
+
+test "powers at the extremes" {
+  expect whole(0).pow(0) == whole(1) and whole(0).pow(Int.max_value()) == whole(0)
+  expect whole(0).pow(-1) fails Undefined.division_by_zero
+  expect whole(-1).pow(Int.min_value()) == whole(1)
+  expect root_of(2).pow(2001) == root_of(2).mul(Real.from_big(int(1).shl(1000)), limit)
+}
+
+test "nested square roots come apart" {
+  nested = whole(5).add(root_of(24), limit).sqrt(limit)
+  expect nested == root_of(2).add(root_of(3), limit)
+}
+
+test "Cardano's formula gives a whole number" {
+  plus_side = whole(2).add(root_of(5), limit).root(3, limit)
+  minus_side = whole(2).sub(root_of(5), limit).root(3, limit)
+  expect plus_side.add(minus_side, limit) == whole(1)
+}
+
+test "Ramanujan's identity for the cube root of ∛2 - 1 holds" {
+  [a, b, c] = [1, 2, 4].map(n => Real.from_fraction(n, 9).root(3, limit)).list() else panic("three")
+  expect whole(2).root(3, limit).sub(whole(1), limit).root(3, limit) == a.sub(b, limit).add(c, 81)
+}
+
+test "a root is refused just when its index times the degree is above the limit" {
+  expect root_of(2).root(3, 5) fails DegreeTooHigh { degree: 6, max_degree: 5 }
+  expect root_of(2).root(3, 6).degree() == 6
+  expect root_of(2).sqrt(3) fails DegreeTooHigh { degree: 4, max_degree: 3 }
+
+  // This would never finish if any of the work were done first.
+  expect root_of(2).root(Int.max_value(), Int.max_value()) fails DegreeTooHigh { .. }
+}

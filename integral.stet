@@ -93,8 +93,28 @@ internal fn centered_mod<I: Integral>(n: I, modulus: I) -> I {
   n.sub(nearest_div(n, modulus).mul(modulus))
 }
 
+// Adds up each item of `a` times the one at the same place in `b`, which may be longer.
+internal fn dot<I: Integral>(a: [I], b: [I]) -> I {
+  var total = I.from_int(0)
+  for i, entry in a { total = total.add(entry.mul(b[i])) }
+  total
+}
+
 internal fn power<I: Integral>(base: I, exponent: u64) -> I {
   repeated_product(I.from_int(1), base, exponent, (a, b) => a.mul(b))
+}
+
+// Returns the floor of the root of a number that isn't negative, by Newton's method from above.
+internal fn floor_root<I: Integral>(n: I, index: Int) -> I {
+  if n.sign() == 0 { return n }
+
+  var guess = power_of_two<I>(n.bit_length().ceil_div(index))
+  loop {
+    total = guess.mul(I.from_int(index - 1)).add(n.floor_div(power(guess, u64(index - 1))))
+    next = total.floor_div(I.from_int(index))
+    if next.compare(guess) >= 0 { return guess }
+    guess = next
+  }
 }
 
 // Raises anything that can be multiplied to a power, by repeated squaring.

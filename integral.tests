@@ -23,3 +23,10 @@ test "division rounds as its name says" {
 test "a power agrees with big.Integer's" (base: i8, exponent: u8) {
   expect power(int(base), exponent) == int(base).pow(exponent)
 }
+
+test "a root is rounded down" (base: u64, offset: i8) {
+  index = each(1, 2, 3, 7)
+  n = power(big.Nat.from_u64(base).to_integer(), u64(index)).add_int(offset).abs()
+  root = floor_root(n, index)
+  expect root.pow(index).compare(n) <= 0 and n.compare(root.add_int(1).pow(index)) < 0
+}

@@ -1,6 +1,6 @@
 // Intervals whose ends are fractions with a power of two below, so that they never need reducing.
 
-import ./integral { Integral, ceil_div, negated, plus, power_of_two }
+import ./integral { Integral, ceil_div, negated, plus, power_of_two, repeated_product }
 
 // The numbers from low / 2^bits to high / 2^bits.
 pub data Interval<I: Integral> { low: I, high: I, bits: Size }
@@ -54,6 +54,11 @@ pub fn Interval.mul(self, other: Interval<I>) -> Interval<I> {
 
 fn in_order<I: Integral>(take a: I, take b: I) -> (I, I) {
   if a.compare(b) <= 0 { (a, b) } else { (b, a) }
+}
+
+pub fn Interval.pow(self, exponent: u64) -> Interval<I> {
+  one = Interval { low: @denominator(), high: @denominator(), bits: @bits }
+  repeated_product(one, self, exponent, (a, b) => a.mul(b))
 }
 
 // Returns none if the interval has 0 in it.

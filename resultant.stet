@@ -4,7 +4,7 @@
 // powers (Bostan, Flajolet, Salvy and Schost), which takes about degree^2 multiplications and no
 // determinant of polynomials.
 
-import ./integral { Integral, negated }
+import ./integral { Integral, dot, negated, power, repeated_product }
 import ./polynomial { Polynomial, stretch }
 
 // Returns the resultant in y of p(y) and q(x - y), whose roots are each root of p plus each of q.
@@ -38,6 +38,43 @@ pub fn of_product<I: Integral>(p: Polynomial<I>, q: Polynomial<I>) -> Polynomial
     List.filled_by(degree + 1, k => left[k].mul(right[k])),
     p.leading().mul(q.leading()),
   )
+}
+
+// Returns the resultant in y of p(y) and x - y^exponent, whose roots are the powers of p's.
+pub fn of_power<I: Integral>(p: Polynomial<I>, exponent: u64) -> Polynomial<I> {
+  // At every root of `monic`, a power of y is equal to its remainder, which has a low degree.
+  monic = with_scaled_roots(p, p.leading())
+  one = Polynomial<I>.from_ints([1])
+  y = Polynomial<I>.from_ints([0, 1])
+  step = repeated_product(one, y, exponent, (a, b) => remainder(a.mul(b), monic))
+
+  low_sums = power_sums(p, p.leading(), p.degree() - 1)
+  var sums: List<I> = [low_sums[0]], current = one
+  for _ in 0..p.degree() {
+    current = remainder(current.mul(step), monic)
+    sums.push(dot(current.coefficients, low_sums))
+  }
+
+  from_power_sums(sums, power(p.leading(), exponent))
+}
+
+fn remainder<I: Integral>(dividend: Polynomial<I>, monic: Polynomial<I>) -> Polynomial<I> {
+  var rest = copy dividend.coefficients
+  while rest.size > monic.degree() and rest.pop() is some(top) {
+    shift = rest.size - monic.degree()
+    for i in 0..monic.degree() {
+      rest[shift + i] = rest[shift + i].sub(top.mul(monic.coefficients[i]))
+    }
+  }
+
+  Polynomial.new(rest)
+}
+
+// Returns p(x^index), whose roots are the roots of p's.
+pub fn of_root<I: Integral>(p: Polynomial<I>, index: Int) -> Polynomial<I> {
+  Polynomial.new(List.filled_by(p.degree() * index + 1, i => {
+    if i % index == 0 { p.coefficients[i / index] } else { I.from_int(0) }
+  }))
 }
 
 // Returns p(-x).

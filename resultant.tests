@@ -60,3 +60,12 @@ test "a product's polynomial is Sylvester's resultant" (
 
 expect of_negation(poly([-2, 5, 7, 1])) == poly([2, 5, -7, 1])
 expect of_reciprocal(poly([-2, 5, 7, 1])) == poly([-1, -7, -5, 2])
+
+test "a power's polynomial is Sylvester's resultant" (a: Lower, s: Leading) {
+  p: List<Int> = a + [s]
+  exponent = each(1..5)
+  x_minus_power = [poly([0, 1])].list() + List.filled(exponent - 1, poly([])) + [poly([-1])]
+  expect of_power(poly(p), u64(exponent)) == sylvester(constants(p), x_minus_power)
+}
+
+expect of_root(poly([-2, 5, 7]), 3) == poly([-2, 0, 0, 5, 0, 0, 7])

@@ -4,9 +4,9 @@
 // take exponential time on something as ordinary as a sum of square roots, so a lattice finds the
 // subsets instead.
 
-import ../integral { Integral, centered_mod, power, power_of_two }
+import ../integral { Integral, centered_mod, dot, power, power_of_two }
 import ../polynomial { Polynomial }
-import ./lattice { dot, keep_short }
+import ./lattice { keep_short }
 import ./lift { lift }
 import ./modular { Modular }
 import ./split { Splitting, split }

@@ -1,6 +1,6 @@
 // Lattice reduction by the LLL algorithm, in de Weger's form, which only needs integers.
 
-import ../integral { Integral, nearest_div }
+import ../integral { Integral, dot, nearest_div }
 
 // Returns a basis for part of the lattice that these independent vectors span. That part has every
 // vector whose squared length is at most `bound`.
@@ -16,12 +16,6 @@ pub fn keep_short<I: Integral>(take basis: List<List<I>>, bound: I) -> List<List
   }
 
   copy lattice.basis[..size]
-}
-
-pub fn dot<I: Integral>(a: [I], b: [I]) -> I {
-  var total = I.from_int(0)
-  for i, entry in a { total = total.add(entry.mul(b[i])) }
-  total
 }
 
 type Lattice<I: Integral> {
