@@ -3,6 +3,7 @@
 pub module
 
 import big { Integer }
+import cost
 import ./factoring/factor { irreducible_factors }
 import ./integral { Integral, floor_root, negated, plus, power, power_of_two }
 import ./interval { Interval }
@@ -15,6 +16,7 @@ import ./rounding { rounds_up, with_point }
 // The one root that a polynomial has in an interval. The polynomial is primitive and irreducible,
 // so it's the number's minimal polynomial, and equal numbers have the same one.
 pub type Algebraic<I: Integral> { polynomial: Polynomial<I>, interval: Interval<I> }
+  claim @polynomial.degree() >= 1
   claim isolates(@polynomial, @interval)
 
 // The numbers over Stet's own big integers.
@@ -48,6 +50,9 @@ Undefined is Shown {
   }
 }
 
+// All the work that a refused operation may do, in loop iterations or their equivalent.
+const refusal_steps = 10
+
 fn check_degree(degree: i128, max_degree: DegreeLimit) {
   if degree > max_degree { fail DegreeTooHigh { degree, max_degree } }
 }
@@ -76,6 +81,12 @@ pub fn Algebraic.roots(coefficients: [Int], max_degree: DegreeLimit) -> List<Alg
 
 pub fn Algebraic.roots_big(coefficients: [I], max_degree: DegreeLimit) -> List<Algebraic<I>>
     fails DegreeTooHigh | Undefined {
+  claim (fails DegreeTooHigh)
+    == any i in 0..coefficients.size { i > max_degree and coefficients[i].sign() != 0 }
+  claim if succeeds {
+    every root in result { root.degree() <= max_degree }
+  }
+
   polynomial = Polynomial.new(copy coefficients)
   if polynomial.is_zero() { fail Undefined.zero_polynomial }
   check_degree(polynomial.degree(), max_degree)
@@ -86,6 +97,8 @@ pub fn Algebraic.roots_big(coefficients: [I], max_degree: DegreeLimit) -> List<A
 }
 
 fn roots_of_factor<I: Integral>(factor: Polynomial<I>) -> List<Algebraic<I>> {
+  claim every root in result { root.degree() == factor.degree() }
+
   if factor.degree() == 1 { return [rational(factor)] }
   isolate_roots(factor).map(interval => checked(factor, interval) else panic("it's isolated"))
 }
@@ -96,6 +109,8 @@ fn quotient<I: Integral>(numerator: I, denominator: I) -> Algebraic<I> {
 
 // Returns the root of a primitive polynomial of degree 1.
 fn rational<I: Integral>(line: Polynomial<I>) -> Algebraic<I> {
+  claim result.degree() == line.degree()
+
   floor = negated(line.coefficient(0)).floor_div(line.leading())
   interval = Interval { low: floor, high: floor, bits: 0 }.widened()
   checked(line, interval) else panic("a number is less than 1 from its floor")
@@ -103,6 +118,8 @@ fn rational<I: Integral>(line: Polynomial<I>) -> Algebraic<I> {
 
 // Every number is made here.
 fn checked<I: Integral>(polynomial: Polynomial<I>, interval: Interval<I>) -> Algebraic<I>? {
+  claim if result is some(number) { number.degree() == polynomial.degree() }
+
   if isolates(polynomial, interval) { Algebraic { polynomial, interval } } else { none }
 }
 
@@ -134,6 +151,10 @@ pub fn Algebraic.to_fraction(self) -> (I, I)? {
 
 pub fn Algebraic.add(self, other: Algebraic<I>, max_degree: DegreeLimit) -> Algebraic<I>
     fails DegreeTooHigh {
+  claim (fails DegreeTooHigh) == (@degree() * other.degree() > max_degree)
+  claim if fails DegreeTooHigh(_) { cost.steps() <= refusal_steps }
+  claim if succeeds { result.degree() <= max_degree }
+
   check_degree(i128(@degree()) * other.degree(), max_degree)
   candidates = @candidates(other, resultant.of_sum(@polynomial, other.polynomial))
   single_out(candidates, bits => @enclosure(bits).add(other.enclosure(bits)))
@@ -141,12 +162,20 @@ pub fn Algebraic.add(self, other: Algebraic<I>, max_degree: DegreeLimit) -> Alge
 
 pub fn Algebraic.sub(self, other: Algebraic<I>, max_degree: DegreeLimit) -> Algebraic<I>
     fails DegreeTooHigh {
+  claim (fails DegreeTooHigh) == (@degree() * other.degree() > max_degree)
+  claim if fails DegreeTooHigh(_) { cost.steps() <= refusal_steps }
+  claim if succeeds { result.degree() <= max_degree }
+
   check_degree(i128(@degree()) * other.degree(), max_degree)
   @add(other.neg(), max_degree)
 }
 
 pub fn Algebraic.mul(self, other: Algebraic<I>, max_degree: DegreeLimit) -> Algebraic<I>
     fails DegreeTooHigh {
+  claim (fails DegreeTooHigh) == (@degree() * other.degree() > max_degree)
+  claim if fails DegreeTooHigh(_) { cost.steps() <= refusal_steps }
+  claim if succeeds { result.degree() <= max_degree }
+
   check_degree(i128(@degree()) * other.degree(), max_degree)
   candidates = @candidates(other, resultant.of_product(@polynomial, other.polynomial))
   single_out(candidates, bits => @enclosure(bits).mul(other.enclosure(bits)))
@@ -154,11 +183,17 @@ pub fn Algebraic.mul(self, other: Algebraic<I>, max_degree: DegreeLimit) -> Alge
 
 pub fn Algebraic.div(self, other: Algebraic<I>, max_degree: DegreeLimit) -> Algebraic<I>
     fails DegreeTooHigh | Undefined {
+  claim (fails DegreeTooHigh) == (@degree() * other.degree() > max_degree)
+  claim if fails DegreeTooHigh(_) { cost.steps() <= refusal_steps }
+  claim if succeeds { result.degree() <= max_degree }
+
   check_degree(i128(@degree()) * other.degree(), max_degree)
   @mul(other.reciprocal(), max_degree)
 }
 
 pub fn Algebraic.neg(self) -> Algebraic<I> {
+  claim result.degree() <= @degree()
+
   single_out([resultant.of_negation(@polynomial)], bits => @enclosure(bits).neg())
 }
 
@@ -167,6 +202,8 @@ pub fn Algebraic.abs(self) -> Algebraic<I> {
 }
 
 pub fn Algebraic.reciprocal(self) -> Algebraic<I> fails Undefined {
+  claim if succeeds { result.degree() <= @degree() }
+
   if @sign() == 0 { fail Undefined.division_by_zero }
   single_out([resultant.of_reciprocal(@polynomial)], bits => @enclosure(bits).reciprocal())
 }
@@ -174,6 +211,8 @@ pub fn Algebraic.reciprocal(self) -> Algebraic<I> fails Undefined {
 // A power never has a higher degree than its base, so `x.pow(2)` works where `x.mul(x, …)` would be
 // refused. 0^0 is 1.
 pub fn Algebraic.pow(self, exponent: Int) -> Algebraic<I> fails Undefined {
+  claim if succeeds { result.degree() <= @degree() }
+
   base = if exponent < 0 { @reciprocal() } else { self }
   count = u64(i128(exponent).abs())
 
@@ -191,6 +230,10 @@ pub fn Algebraic.sqrt(self, max_degree: DegreeLimit) -> Algebraic<I>
 // times the number's degree.
 pub fn Algebraic.root(self, index: RootIndex, max_degree: DegreeLimit) -> Algebraic<I>
     fails DegreeTooHigh | Undefined {
+  claim (fails DegreeTooHigh) == (@degree() * index > max_degree)
+  claim if fails DegreeTooHigh(_) { cost.steps() <= refusal_steps }
+  claim if succeeds { result.degree() <= max_degree }
+
   check_degree(i128(@degree()) * index, max_degree)
   is_negative = @sign() < 0
   if is_negative and index % 2 == 0 { fail Undefined.even_root_of_negative }
@@ -209,6 +252,8 @@ fn Algebraic.candidates(
   other: Algebraic<I>,
   eliminated: Polynomial<I>,
 ) -> List<Polynomial<I>> {
+  claim every candidate in result { candidate.degree() <= eliminated.degree() }
+
   // A fraction only shifts or scales the other's roots, so there's just one factor to find.
   if @degree() == 1 or other.degree() == 1 { return [eliminated.square_free()] }
   irreducible_factors(eliminated)
@@ -217,11 +262,17 @@ fn Algebraic.candidates(
 // Returns the number that `enclose` closes in on as it's asked for more binary places, which has to
 // be a root of one of these irreducible polynomials. `enclose` gives none if it needs more places.
 fn single_out<I: Integral>(
-  take candidates: List<Polynomial<I>>,
+  candidates: [Polynomial<I>],
   enclose: fn(Size) -> Interval<I>?,
 ) -> Algebraic<I> {
-  var remaining = candidates, bits = first_precision
+  claim any candidate in candidates { result.degree() == candidate.degree() }
+
+  var remaining = copy candidates, bits = first_precision
   loop {
+    invariant every kept in remaining {
+      any candidate in candidates { kept.degree() == candidate.degree() }
+    }
+
     if remaining is [only] and only.degree() == 1 { return rational(only) }
 
     if enclose(bits)?.widened() is some(interval) {

@@ -9,7 +9,8 @@ import ./polynomial { Polynomial, stretch }
 pub fn isolates<I: Integral>(polynomial: Polynomial<I>, interval: Interval<I>) -> Bool {
   at_low = polynomial.scaled_value(interval.low, interval.denominator())
   at_high = polynomial.scaled_value(interval.high, interval.denominator())
-  interval.low.compare(interval.high) < 0
+  polynomial.degree() >= 1
+    and interval.low.compare(interval.high) < 0
     and at_low.sign() != 0
     and at_high.sign() != 0
     and most_roots(polynomial, interval) == 1

@@ -7,6 +7,8 @@ import ./integral { Integral, centered_mod, magnitude, negated, power_of_two }
 pub type Polynomial<I: Integral> { pub readonly coefficients: List<I> }
 
 pub fn Polynomial.new(take coefficients: List<I>) -> Polynomial<I> {
+  claim result.coefficients.size <= coefficients.size
+
   var kept = coefficients
   while kept.last() is some(last) and last.sign() == 0 { kept.truncate(kept.size - 1) }
   Polynomial { coefficients: kept }
@@ -97,6 +99,8 @@ pub fn Polynomial.scaled_value(self, numerator: I, denominator: I) -> I {
 // Returns the polynomial with the same roots whose coefficients have no common factor, and whose
 // leading one is positive.
 pub fn Polynomial.primitive(self) -> Polynomial<I> {
+  claim result.degree() <= @degree()
+
   if @is_zero() { return self }
 
   var common = I.from_int(0)
@@ -108,9 +112,14 @@ pub fn Polynomial.primitive(self) -> Polynomial<I> {
 // Returns the quotient, or none unless it has integer coefficients and leaves no remainder.
 pub fn Polynomial.exact_div(self, divisor: Polynomial<I>) -> Polynomial<I>? {
   require not divisor.is_zero()
+  claim if result is some(quotient) { quotient.degree() <= @degree() }
+  claim if result is not none { @is_zero() or divisor.degree() <= @degree() }
+
+  if @is_zero() { return self }
+  if divisor.degree() > @degree() { return none }
 
   var rest = copy @coefficients
-  var quotient = List.filled(max(@degree() - divisor.degree() + 1, 0), I.from_int(0))
+  var quotient = List.filled(@degree() - divisor.degree() + 1, I.from_int(0))
   for shift in reverse 0..quotient.size {
     term = rest[shift + divisor.degree()].floor_div(divisor.leading())
     for i, coefficient in divisor.coefficients {
@@ -128,6 +137,7 @@ pub fn Polynomial.exact_div(self, divisor: Polynomial<I>) -> Polynomial<I>? {
 // Returns the primitive polynomial that has each of this one's roots just once.
 pub fn Polynomial.square_free(self) -> Polynomial<I> {
   require not @is_zero()
+  claim result.degree() <= @degree()
 
   whole = @primitive()
   if whole.degree() <= 1 { return whole }

@@ -9,6 +9,8 @@ import ./polynomial { Polynomial, stretch }
 
 // Returns the resultant in y of p(y) and q(x - y), whose roots are each root of p plus each of q.
 pub fn of_sum<I: Integral>(p: Polynomial<I>, q: Polynomial<I>) -> Polynomial<I> {
+  claim result.degree() <= p.degree() * q.degree()
+
   degree = p.degree() * q.degree()
   scale = p.leading().mul(q.leading().floor_div(p.leading().gcd(q.leading())))
   left = power_sums(p, scale, degree)
@@ -31,6 +33,8 @@ pub fn of_sum<I: Integral>(p: Polynomial<I>, q: Polynomial<I>) -> Polynomial<I> 
 // Returns the resultant in y of p(y) and y^n * q(x / y), where n is q's degree. Its roots are each
 // root of p times each of q.
 pub fn of_product<I: Integral>(p: Polynomial<I>, q: Polynomial<I>) -> Polynomial<I> {
+  claim result.degree() <= p.degree() * q.degree()
+
   degree = p.degree() * q.degree()
   left = power_sums(p, p.leading(), degree)
   right = power_sums(q, q.leading(), degree)
@@ -42,6 +46,8 @@ pub fn of_product<I: Integral>(p: Polynomial<I>, q: Polynomial<I>) -> Polynomial
 
 // Returns the resultant in y of p(y) and x - y^exponent, whose roots are the powers of p's.
 pub fn of_power<I: Integral>(p: Polynomial<I>, exponent: u64) -> Polynomial<I> {
+  claim result.degree() <= p.degree()
+
   // At every root of `monic`, a power of y is equal to its remainder, which has a low degree.
   monic = with_scaled_roots(p, p.leading())
   one = Polynomial<I>.from_ints([1])
@@ -72,6 +78,8 @@ fn remainder<I: Integral>(dividend: Polynomial<I>, monic: Polynomial<I>) -> Poly
 
 // Returns p(x^index), whose roots are the roots of p's.
 pub fn of_root<I: Integral>(p: Polynomial<I>, index: Int) -> Polynomial<I> {
+  claim result.degree() <= p.degree() * index
+
   Polynomial.new(List.filled_by(p.degree() * index + 1, i => {
     if i % index == 0 { p.coefficients[i / index] } else { I.from_int(0) }
   }))
@@ -79,6 +87,8 @@ pub fn of_root<I: Integral>(p: Polynomial<I>, index: Int) -> Polynomial<I> {
 
 // Returns p(-x).
 pub fn of_negation<I: Integral>(p: Polynomial<I>) -> Polynomial<I> {
+  claim result.degree() <= p.degree()
+
   Polynomial.new(List.filled_by(p.degree() + 1, i => {
     if i % 2 == 0 { p.coefficients[i] } else { negated(p.coefficients[i]) }
   })).primitive()
@@ -86,6 +96,8 @@ pub fn of_negation<I: Integral>(p: Polynomial<I>) -> Polynomial<I> {
 
 // Returns the polynomial whose roots are the reciprocals of p's.
 pub fn of_reciprocal<I: Integral>(p: Polynomial<I>) -> Polynomial<I> {
+  claim result.degree() <= p.degree()
+
   Polynomial.new(p.coefficients.reversed()).primitive()
 }
 
@@ -116,6 +128,9 @@ fn power_sums<I: Integral>(p: Polynomial<I>, scale: I, highest: Size) -> List<I>
 
 // Undoes `power_sums`, given as many of them as there are roots.
 fn from_power_sums<I: Integral>(sums: [I], scale: I) -> Polynomial<I> {
+  require not sums.is_empty()
+  claim result.degree() < sums.size
+
   var terms: List<I> = [I.from_int(1)]
   for k in 1..sums.size {
     var total = I.from_int(0)

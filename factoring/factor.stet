@@ -14,6 +14,7 @@ import ./split { Splitting, split }
 // Returns each irreducible factor once, in its primitive form. A constant has none.
 pub fn irreducible_factors<I: Integral>(polynomial: Polynomial<I>) -> List<Polynomial<I>> {
   require not polynomial.is_zero()
+  claim every factor in result { factor.degree() <= polynomial.degree() }
 
   simple = polynomial.square_free()
   if simple.degree() == 0 { return [] }
@@ -30,6 +31,9 @@ fn recombine<I: Integral>(
   polynomial: Polynomial<I>,
   splitting: Splitting<I>,
 ) -> List<Polynomial<I>> {
+  require not polynomial.is_zero()
+  claim every factor in result { factor.degree() <= polynomial.degree() }
+
   degree = polynomial.degree()
   small_bits = polynomial.norm().mul(I.from_int(degree)).bit_length()
   var subsets = Subsets<I>.new(splitting.factors.size), clue_bits = 32 + subsets.factor_count
@@ -69,13 +73,18 @@ fn assemble<I: Integral>(
   lifted: [Polynomial<I>],
   ring: Modular<I>,
 ) -> List<Polynomial<I>>? {
-  var factors = List<Polynomial<I>>(), rest = copy polynomial
+  require not polynomial.is_zero()
+  claim if result is some(factors) {
+    every factor in factors { factor.degree() <= polynomial.degree() }
+  }
+
+  var factors = List<Polynomial<I>>()
   for group in groups {
     var product = Polynomial.new([polynomial.leading()])
     for member in group { product = ring.reduce(product.mul(lifted[member])) }
     factor =
       Polynomial.new(product.coefficients.map(c => centered_mod(c, ring.modulus))).primitive()
-    rest = try rest.exact_div(factor)
+    if polynomial.exact_div(factor) is none { return none }
     factors.push(factor)
   }
 
