@@ -300,6 +300,12 @@ pub Algebraic<I: Integral> is Equal {
 // The other's interval has only one root of the polynomial, so if this root is in there, it's that
 // one.
 fn Algebraic.is_same_root(self, other: Algebraic<I>) -> Bool {
+  claim if result {
+    @degree() == other.degree() and every i, coefficient in @polynomial.coefficients {
+      coefficient.compare(other.polynomial.coefficients[i]) == 0
+    }
+  }
+
   denominator = other.interval.denominator()
   @polynomial.equals(other.polynomial)
     and @compare_fraction(other.interval.low, denominator) > 0
@@ -308,6 +314,8 @@ fn Algebraic.is_same_root(self, other: Algebraic<I>) -> Bool {
 
 // Returns -1, 0 or 1, as this number is less than, equal to or greater than the other.
 pub fn Algebraic.compare(self, other: Algebraic<I>) -> Int {
+  claim (result == 0) == (self == other)
+
   if @is_same_root(other) { return 0 }
 
   // They differ, so their binary digits do too, somewhere.
@@ -376,13 +384,27 @@ fn Algebraic.round_times(self, scale: I, rounding: Round) -> I {
 
 // Returns the floor of the number times a positive scale.
 fn Algebraic.floor_times(self, scale: I) -> I {
+  claim @compare_fraction(result, scale) >= 0 and @compare_fraction(plus(result, 1), scale) < 0
+
+  // Exact comparisons have the last word, so a slip in the estimate can't give a wrong digit.
+  var floor = @estimate_times(scale)
+  loop {
+    if @compare_fraction(plus(floor, 1), scale) >= 0 {
+      floor = plus(floor, 1)
+    } else if @compare_fraction(floor, scale) < 0 {
+      floor = plus(floor, -1)
+    } else {
+      return floor
+    }
+  }
+}
+
+// Returns the floor of the number times a positive scale, or 1 less.
+fn Algebraic.estimate_times(self, scale: I) -> I {
   if @to_fraction() is some((numerator, denominator)) {
     return numerator.mul(scale).floor_div(denominator)
   }
 
-  // Narrowing only gives a guess, which is at most 1 too low. Exact comparisons settle it.
   near = narrow(@polynomial, @interval, scale.bit_length())
-  var floor = near.low.mul(scale).floor_div(near.denominator())
-  while @compare_fraction(plus(floor, 1), scale) >= 0 { floor = plus(floor, 1) }
-  floor
+  near.low.mul(scale).floor_div(near.denominator())
 }

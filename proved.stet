@@ -1,0 +1,144 @@
+// Laws that are proved of the package over big.Integer, whose arithmetic has exact claims. Nothing
+// imports this file.
+
+import big { Integer, is_rounded_quotient }
+import ./interval { Interval }
+import ./rounding { rounds_up }
+
+// Says whether the interval has the fraction numerator / denominator.
+spec fn has(interval: Interval<Integer>, numerator: Int, denominator: Int) -> Bool {
+  scaled = numerator * big.power(2, interval.bits)
+  interval.low.value() * denominator <= scaled <= interval.high.value() * denominator
+}
+
+pub proof fn negation_is_enclosed(x: Interval<Integer>, a: Int, d: Int) {
+  require d > 0, has(x, a, d)
+  claim has(x.neg(), -a, d)
+}
+
+pub proof fn sum_is_enclosed(x: Interval<Integer>, y: Interval<Integer>, a: Int, b: Int, d: Int) {
+  require d > 0, x.bits == y.bits, has(x, a, d), has(y, b, d)
+  claim has(x.add(y), a + b, d)
+}
+
+pub proof fn product_is_enclosed(
+  x: Interval<Integer>,
+  y: Interval<Integer>,
+  a: Int,
+  b: Int,
+  d: Int,
+) {
+  require d > 0, x.bits == y.bits, has(x, a, d), has(y, b, d)
+  claim if x.mul(y) returns product { has(product, a * b, d * d) }
+
+  if x.mul(y) returns product {
+    spec s = big.power(2, x.bits)
+    spec low = product.low.value()
+    spec high = product.high.value()
+    spec xl = x.low.value()
+    spec xh = x.high.value()
+    spec yl = y.low.value()
+    spec yh = y.high.value()
+    prove x.denominator().value() == s
+    prove low * s <= xl * yl, low * s <= xl * yh, low * s <= xh * yl, low * s <= xh * yh
+    prove high * s >= xl * yl, high * s >= xl * yh, high * s >= xh * yl, high * s >= xh * yh
+    above_the_corners(low, xl, xh, yl, yh, a, b, d, s)
+    above_the_corners(-high, -xh, -xl, yl, yh, -a, b, d, s)
+  }
+}
+
+// A product is least at a corner. The ends are in units of 1 / s, and a and b in units of 1 / d.
+proof fn above_the_corners(
+  bound: Int,
+  xl: Int,
+  xh: Int,
+  yl: Int,
+  yh: Int,
+  a: Int,
+  b: Int,
+  d: Int,
+  s: Int,
+) {
+  require d > 0, s > 0, xl * d <= a * s <= xh * d, yl * d <= b * s <= yh * d
+  require bound * s <= xl * yl, bound * s <= xl * yh, bound * s <= xh * yl, bound * s <= xh * yh
+  claim bound * (d * d) <= a * b * s
+
+  above_the_ends(bound * s, yl, xl, xh, a * s, d)
+  above_the_ends(bound * s, yh, xl, xh, a * s, d)
+  above_the_ends(bound * s * d, a * s, yl, yh, b * s, d)
+  cancel(bound * (d * d), a * b * s, s)
+}
+
+// A multiple of n / d is least at one end of its range.
+proof fn above_the_ends(bound: Int, factor: Int, low: Int, high: Int, n: Int, d: Int) {
+  require d > 0, low * d <= n <= high * d, bound <= low * factor, bound <= high * factor
+  claim bound * d <= n * factor
+
+  mul_monotonic(bound, low * factor, d)
+  mul_monotonic(bound, high * factor, d)
+  if factor >= 0 { mul_monotonic(low * d, n, factor) } else { mul_monotonic(n, high * d, -factor) }
+}
+
+proof fn cancel(a: Int, b: Int, factor: Int) {
+  require factor > 0, a * factor <= b * factor
+  claim a <= b
+}
+
+// The reciprocal of a / d is written as (a * d) / (a * a), which has a positive denominator.
+pub proof fn reciprocal_is_enclosed(x: Interval<Integer>, a: Int, d: Int) {
+  require d > 0, has(x, a, d)
+  claim if x.reciprocal() is some(inverse) { a != 0 and has(inverse, a * d, a * a) }
+
+  if x.reciprocal() is some(inverse) {
+    spec s = big.power(2, x.bits)
+    spec xl = x.low.value()
+    spec xh = x.high.value()
+    spec low = inverse.low.value()
+    spec high = inverse.high.value()
+    prove x.denominator().value() == s
+    if xl > 0 {
+      prove xh > 0, a > 0
+      prove low * xh <= s * s, s * s <= high * xl
+      positive_reciprocal(low, high, xl, xh, a, d, s)
+    } else {
+      prove xl < 0, xh < 0, a < 0
+      prove high * xl <= s * s, s * s <= low * xh
+      positive_reciprocal(-high, -low, -xh, -xl, -a, d, s)
+    }
+  }
+}
+
+proof fn positive_reciprocal(low: Int, high: Int, xl: Int, xh: Int, a: Int, d: Int, s: Int) {
+  require d > 0, s > 0, a > 0, xl > 0, xl * d <= a * s <= xh * d
+  require low * xh <= s * s <= high * xl
+  claim low * (a * a) <= a * d * s <= high * (a * a)
+
+  mul_monotonic(low * xh, s * s, d)
+  if low > 0 { mul_monotonic(a * s, xh * d, low) }
+  cancel(low * a, d * s, s)
+  mul_monotonic(low * a, d * s, a)
+
+  prove high > 0
+  mul_monotonic(s * s, high * xl, d)
+  mul_monotonic(xl * d, a * s, high)
+  cancel(d * s, high * a, s)
+  mul_monotonic(d * s, high * a, a)
+}
+
+pub proof fn halves_lose_nothing(x: Interval<Integer>, a: Int, d: Int) {
+  require d > 0
+  claim if x.halves() returns (lower, upper) {
+    has(x, a, d) == (has(lower, a, d) or has(upper, a, d))
+  }
+
+  prove big.power(2, x.bits + 1) == 2 * big.power(2, x.bits), big.power(2, 1) == 2
+}
+
+// Each way of rounding means what it does for big.Integer's division.
+pub proof fn rounding_is_standard(rounding: Round, floor: Int, rest: Int, d: Int) {
+  require 0 < rest < d
+
+  spec versus_half = if 2 * rest < d { -1 } else if 2 * rest == d { 0 } else { 1 }
+  spec goes_up = rounds_up(rounding, floor < 0, floor % 2 != 0, versus_half)
+  claim is_rounded_quotient(if goes_up { floor + 1 } else { floor }, floor * d + rest, d, rounding)
+}
