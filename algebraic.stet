@@ -356,7 +356,7 @@ pub fn Algebraic.round(self, rounding: Round) -> I { @round_times(I.from_int(1),
 // Returns the number in decimal, with this many digits after the point. By default the rest are cut
 // off, so each digit is the number's own. A result of zero has no minus sign.
 pub fn Algebraic.digits(self, places: Size, rounding: Round = :down) -> Text {
-  with_point(@round_times(power(I.from_int(10), u64(places)), rounding).decimal(), places)
+  with_point(@round_times(power(I.from_int(10), u64(places)), rounding), places)
 }
 
 // Prints as "-3", "22/7" or "1.414213... (a root of x^2 - 2)".

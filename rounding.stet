@@ -1,5 +1,7 @@
 // The decisions in rounding a number and writing its digits.
 
+import ./integral { Integral, magnitude }
+
 // Says whether a number that's strictly between two integers goes to the upper one. `versus_half`
 // is
 // -1, 0 or 1, as the number is below, at or above the point halfway between them.
@@ -15,12 +17,12 @@ pub fn rounds_up(rounding: Round, is_negative: Bool, is_floor_odd: Bool, versus_
   }
 }
 
-// Divides an integer's decimal text by 10^places.
-pub fn with_point(integer: Str, places: Size) -> Text {
-  if places == 0 { return integer }
+// Writes units / 10^places in decimal.
+pub fn with_point<I: Integral>(units: I, places: Size) -> Text {
+  if places == 0 { return units.decimal() }
 
-  sign = if integer.starts_with("-") { "-" } else { "" }
-  digits = integer.trim_prefix("-").pad_start(places + 1, '0')
+  sign = if units.sign() < 0 { "-" } else { "" }
+  digits = magnitude(units).decimal().pad_start(places + 1, '0')
   point = digits.size - places
   "{sign}{digits[..point]}.{digits[point..]}"
 }
