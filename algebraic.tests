@@ -1,5 +1,5 @@
 import big
-import ./helpers { Small, Terms, int, poly }
+import ./helpers { Basic, Small, Terms, int, poly }
 import ./sturm { count_all_roots, count_roots, sign_at }
 
 const limit = 64
@@ -263,4 +263,46 @@ test "a root is refused just when its index times the degree is above the limit"
 
   // This would never finish if any of the work were done first.
   expect root_of(2).root(Int.max_value(), Int.max_value()) fails DegreeTooHigh { .. }
+}
+
+// Longer calculations
+
+type Step = add(Sample) | mul(Sample) | root(LowIndex)
+type LowIndex = Int where 2 <= it <= 5
+type Steps = List<Step> where it.size <= 5
+
+fn Step.apply(self, x: Real) -> Real {
+  match self {
+    :add(other) => x.add(other.number(), 12)
+    :mul(other) => x.mul(other.number(), 12)
+    :root(index) => x.abs().root(index, 12)
+  }
+}
+
+test "each step of a calculation has one root, and can be undone" (start: Sample, steps: Steps) {
+  var x = start.number()
+  for step in steps {
+    next = step.apply(x) catch DegreeTooHigh(_) { continue }
+    expect_one_root(next)
+    match step {
+      :add(other) => expect next.sub(other.number(), limit) == x
+      :mul(other) => expect other.number().sign() == 0 or next.div(other.number(), limit) == x
+      :root(index) => expect next.pow(index) == x.abs()
+    }
+
+    x = next
+  }
+}
+
+test "the answers are the same with another integer type" (a: Sample, b: Sample) {
+  (x, y) = (a.number(), b.number())
+  expected = x.add(y, limit).root(3, limit)
+  actual = with_basic(x).add(with_basic(y), limit).root(3, limit)
+  expect actual.coefficients().map(c => c.inner) == expected.coefficients()
+  expect actual.digits(30) == expected.digits(30)
+}
+
+fn with_basic(x: Real) -> Algebraic<Basic> {
+  position = Real.roots_big(x.coefficients(), limit).find(x) else panic("it's one of its roots")
+  Algebraic<Basic>.roots_big(x.coefficients().map(inner => Basic { inner }), limit)[position]
 }
