@@ -1,0 +1,44 @@
+// Runs the package on large inputs. The expected digits come from Python's decimal module.
+
+import algebraic { Real }
+
+const limit = 256
+
+type WrongAnswer { name: Text }
+
+WrongAnswer is Shown {
+  fn text(self) -> LogLine { "wrong answer for {@name}" }
+}
+
+fn check(name: Str, is_right: Bool) {
+  if not is_right { fail WrongAnswer { name } }
+  Console.print("ok: {name}")
+}
+
+fn sum_of_square_roots(squares: [Int]) -> Real {
+  var total = Real.from_int(0)
+  for square in squares { total = total.add(Real.from_int(square).sqrt(limit), limit) }
+  total
+}
+
+fn main() {
+  two = Real.from_int(2)
+  check("100,000 digits of √2", two.sqrt(limit).digits(100_000).ends_with("83770081805610147523"))
+  check(
+    "the 200th root of 2",
+    two.root(200, limit).digits(30) == "1.003471748509502787004774310869",
+  )
+
+  var nested = Real.from_int(0)
+  for _ in 0..8 { nested = nested.add(two, limit).sqrt(limit) }
+  check("eight nested roots", nested.digits(30) == "1.999962350565202285313980875457")
+
+  // These are the hardest polynomials to factor, since they split finely modulo every prime.
+  seven = sum_of_square_roots([2, 3, 5, 7, 11, 13, 17])
+  check("seven square roots' degree", seven.degree() == 128)
+  check("seven square roots' digits", seven.digits(1000).ends_with("64890355016268707441"))
+  check("seven square roots in reverse", seven == sum_of_square_roots([17, 13, 11, 7, 5, 3, 2]))
+
+  difference = sum_of_square_roots([2, 3, 5, 28]).sub(sum_of_square_roots([2, 3, 5, 7]), limit)
+  check("a degree of 256 that falls to 2", difference == Real.from_int(7).sqrt(limit))
+}
