@@ -21,22 +21,24 @@ pub fn irreducible_factors<I: Integral>(polynomial: Polynomial<I>) -> List<Polyn
   if simple.degree() == 1 { return [simple] }
 
   splitting = split(simple)
-  if splitting.factors.size == 1 { [simple] } else { recombine(simple, splitting) }
+  if splitting.factors.size == 1 { return [simple] }
+  recombine(simple, splitting, first_clue_bits: 32 + splitting.factors.size)
 }
 
 // If g is a true factor of f, then f * g' / g has small coefficients. It's also the sum of the same
 // expression for each modular factor of g, and those look random. So each coefficient is a clue to
-// which modular factors belong together.
+// which modular factors belong together. If the clues run out, it reads more bits of each.
 fn recombine<I: Integral>(
   polynomial: Polynomial<I>,
   splitting: Splitting<I>,
+  first_clue_bits: Int,
 ) -> List<Polynomial<I>> {
   require not polynomial.is_zero()
   claim every factor in result { factor.degree() <= polynomial.degree() }
 
   degree = polynomial.degree()
   small_bits = polynomial.norm().mul(I.from_int(degree)).bit_length()
-  var subsets = Subsets<I>.new(splitting.factors.size), clue_bits = 32 + subsets.factor_count
+  var subsets = Subsets<I>.new(splitting.factors.size), clue_bits = first_clue_bits
   loop {
     // By Mignotte's bound, `degree` more bits are enough to read off a true factor.
     exponent = exponent_above<I>(splitting.prime, small_bits + max(degree, clue_bits))

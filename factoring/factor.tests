@@ -56,3 +56,10 @@ test "polynomials that split finely modulo every prime are kept whole" {
   factors = [swinnerton_dyer([2, 3, 5, 7]), swinnerton_dyer([2, 3, 11]), swinnerton_dyer([5, 7])]
   expect_factors(product(factors), factors)
 }
+
+test "clues that are too coarse at first are read again more finely" {
+  factors = [swinnerton_dyer([2, 3, 5]), swinnerton_dyer([3, 7])]
+  p = product(factors)
+  found = recombine(p, split(p), first_clue_bits: 1)
+  expect found.size == 2 and factors.all(factor => found.has(factor))
+}
