@@ -10,3 +10,10 @@
 3. Arithmetic gives the true result, and never another root of the same polynomial.
 4. Comparisons, floors and decimal digits are never off, even in the last place.
 5. An operation that would pass my degree limit is refused before the work begins, and no other is refused for its degree.
+
+## Other rules
+- An odd root of a negative number is the negative real root, and 0^0 is 1.
+- An operation that's both above the limit and undefined fails with `DegreeTooHigh`.
+- There's no default degree limit, and a limit is at least 1.
+- `digits` gives no minus sign if every digit is 0.
+- Equal numbers have the same coefficients and print the same, but their `bounds` may differ.
