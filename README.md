@@ -62,11 +62,11 @@ The type should have no bound, since even small calculations pass through large 
 ## What's proved, and what isn't
 **Proved,** for any integer type whose operations return:
 - `add`, `sub`, `mul`, `div`, `root` and `roots_big` are refused for their degree exactly when the table above says, and never return a number whose degree is above the limit. `sqrt` and `roots` only call those.
-- When `add`, `sub`, `mul`, `div` or `root` is refused for its degree, it has taken at most ten steps.
 - `pow`, `neg` and `reciprocal` never raise a degree.
 - `compare` gives 0 exactly when `==` is true, and numbers are `==` only if they have the same polynomial.
 
 **Proved** for `big.Integer`, in proved.stet:
+- A call that's refused for its degree hasn't begun to build its resultant, or to factor anything.
 - The interval that's worked out for a sum, a product, a negation or a reciprocal has the true result, for all fractions in the operands' intervals. Halving an interval loses none of it.
 - Each rounding mode picks the right neighbor, given where the number lies between the two.
 

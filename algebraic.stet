@@ -3,7 +3,6 @@
 pub module
 
 import big { Integer }
-import cost
 import ./factoring/factor { irreducible_factors }
 import ./integral { Integral, floor_root, negated, plus, power, power_of_two }
 import ./interval { Interval }
@@ -49,9 +48,6 @@ Undefined is Shown {
     }
   }
 }
-
-// All the work that a refused operation may do, in loop iterations or their equivalent.
-const refusal_steps = 10
 
 fn check_degree(degree: i128, max_degree: DegreeLimit) {
   if degree > max_degree { fail DegreeTooHigh { degree, max_degree } }
@@ -152,43 +148,37 @@ pub fn Algebraic.to_fraction(self) -> (I, I)? {
 pub fn Algebraic.add(self, other: Algebraic<I>, max_degree: DegreeLimit) -> Algebraic<I>
     fails DegreeTooHigh {
   claim (fails DegreeTooHigh) == (@degree() * other.degree() > max_degree)
-  claim if fails DegreeTooHigh(_) { cost.steps() <= refusal_steps }
   claim if succeeds { result.degree() <= max_degree }
 
   check_degree(i128(@degree()) * other.degree(), max_degree)
-  candidates = @candidates(other, resultant.of_sum(@polynomial, other.polynomial))
-  single_out(candidates, bits => @enclosure(bits).add(other.enclosure(bits)))
+  @sum(other)
 }
 
 pub fn Algebraic.sub(self, other: Algebraic<I>, max_degree: DegreeLimit) -> Algebraic<I>
     fails DegreeTooHigh {
   claim (fails DegreeTooHigh) == (@degree() * other.degree() > max_degree)
-  claim if fails DegreeTooHigh(_) { cost.steps() <= refusal_steps }
   claim if succeeds { result.degree() <= max_degree }
 
   check_degree(i128(@degree()) * other.degree(), max_degree)
-  @add(other.neg(), max_degree)
+  @sum(other.neg())
 }
 
 pub fn Algebraic.mul(self, other: Algebraic<I>, max_degree: DegreeLimit) -> Algebraic<I>
     fails DegreeTooHigh {
   claim (fails DegreeTooHigh) == (@degree() * other.degree() > max_degree)
-  claim if fails DegreeTooHigh(_) { cost.steps() <= refusal_steps }
   claim if succeeds { result.degree() <= max_degree }
 
   check_degree(i128(@degree()) * other.degree(), max_degree)
-  candidates = @candidates(other, resultant.of_product(@polynomial, other.polynomial))
-  single_out(candidates, bits => @enclosure(bits).mul(other.enclosure(bits)))
+  @product(other)
 }
 
 pub fn Algebraic.div(self, other: Algebraic<I>, max_degree: DegreeLimit) -> Algebraic<I>
     fails DegreeTooHigh | Undefined {
   claim (fails DegreeTooHigh) == (@degree() * other.degree() > max_degree)
-  claim if fails DegreeTooHigh(_) { cost.steps() <= refusal_steps }
   claim if succeeds { result.degree() <= max_degree }
 
   check_degree(i128(@degree()) * other.degree(), max_degree)
-  @mul(other.reciprocal(), max_degree)
+  @product(other.reciprocal())
 }
 
 pub fn Algebraic.neg(self) -> Algebraic<I> {
@@ -231,7 +221,6 @@ pub fn Algebraic.sqrt(self, max_degree: DegreeLimit) -> Algebraic<I>
 pub fn Algebraic.root(self, index: RootIndex, max_degree: DegreeLimit) -> Algebraic<I>
     fails DegreeTooHigh | Undefined {
   claim (fails DegreeTooHigh) == (@degree() * index > max_degree)
-  claim if fails DegreeTooHigh(_) { cost.steps() <= refusal_steps }
   claim if succeeds { result.degree() <= max_degree }
 
   check_degree(i128(@degree()) * index, max_degree)
@@ -244,6 +233,20 @@ pub fn Algebraic.root(self, index: RootIndex, max_degree: DegreeLimit) -> Algebr
     interval = Interval { high: plus(low, 1), low, bits }
     if is_negative { interval.neg() } else { interval }
   })
+}
+
+fn Algebraic.sum(self, other: Algebraic<I>) -> Algebraic<I> {
+  claim result.degree() <= @degree() * other.degree()
+
+  candidates = @candidates(other, resultant.of_sum(@polynomial, other.polynomial))
+  single_out(candidates, bits => @enclosure(bits).add(other.enclosure(bits)))
+}
+
+fn Algebraic.product(self, other: Algebraic<I>) -> Algebraic<I> {
+  claim result.degree() <= @degree() * other.degree()
+
+  candidates = @candidates(other, resultant.of_product(@polynomial, other.polynomial))
+  single_out(candidates, bits => @enclosure(bits).mul(other.enclosure(bits)))
 }
 
 // Returns the irreducible factors of two numbers' resultant.

@@ -2,8 +2,45 @@
 // imports this file.
 
 import big { Integer, is_rounded_quotient }
+import ./algebraic { DegreeLimit, DegreeTooHigh, Real, RootIndex }
+import ./factoring/factor { irreducible_factors }
 import ./interval { Interval }
+import ./resultant
 import ./rounding { rounds_up }
+
+// Every call that takes a degree limit.
+pub type Call =
+  | add(Real)
+  | sub(Real)
+  | mul(Real)
+  | div(Real)
+  | sqrt
+  | root(RootIndex)
+  | roots(List<Int>)
+  | roots_big(List<Integer>)
+
+// A call that's refused for its degree hasn't begun to build its polynomial, or to factor one.
+pub fn refusal_comes_first(x: Real, call: Call, max_degree: DegreeLimit) {
+  claim if fails DegreeTooHigh(_) {
+    resultant.of_sum never called
+      and resultant.of_product never called
+      and resultant.of_root never called
+      and resultant.of_negation never called
+      and resultant.of_reciprocal never called
+      and irreducible_factors never called
+  }
+
+  match call {
+    :add(y) => _ = x.add(y, max_degree)
+    :sub(y) => _ = x.sub(y, max_degree)
+    :mul(y) => _ = x.mul(y, max_degree)
+    :div(y) => _ = x.div(y, max_degree)
+    :sqrt => _ = x.sqrt(max_degree)
+    :root(index) => _ = x.root(index, max_degree)
+    :roots(coefficients) => _ = Real.roots(coefficients, max_degree)
+    :roots_big(coefficients) => _ = Real.roots_big(coefficients, max_degree)
+  }
+}
 
 // Says whether the interval has the fraction numerator / denominator.
 spec fn has(interval: Interval<Integer>, numerator: Int, denominator: Int) -> Bool {
