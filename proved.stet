@@ -99,26 +99,6 @@ proof fn above_the_corners(
   require d > 0, s > 0, xl * d <= a * s <= xh * d, yl * d <= b * s <= yh * d
   require bound * s <= xl * yl, bound * s <= xl * yh, bound * s <= xh * yl, bound * s <= xh * yh
   claim bound * (d * d) <= a * b * s
-
-  above_the_ends(bound * s, yl, xl, xh, a * s, d)
-  above_the_ends(bound * s, yh, xl, xh, a * s, d)
-  above_the_ends(bound * s * d, a * s, yl, yh, b * s, d)
-  cancel(bound * (d * d), a * b * s, s)
-}
-
-// A multiple of n / d is least at one end of its range.
-proof fn above_the_ends(bound: Int, factor: Int, low: Int, high: Int, n: Int, d: Int) {
-  require d > 0, low * d <= n <= high * d, bound <= low * factor, bound <= high * factor
-  claim bound * d <= n * factor
-
-  mul_monotonic(bound, low * factor, d)
-  mul_monotonic(bound, high * factor, d)
-  if factor >= 0 { mul_monotonic(low * d, n, factor) } else { mul_monotonic(n, high * d, -factor) }
-}
-
-proof fn cancel(a: Int, b: Int, factor: Int) {
-  require factor > 0, a * factor <= b * factor
-  claim a <= b
 }
 
 // The reciprocal of a / d is written as (a * d) / (a * a), which has a positive denominator.
@@ -135,31 +115,21 @@ pub proof fn reciprocal_is_enclosed(x: Interval<Integer>, a: Int, d: Int) {
     prove x.denominator().value() == s
     if xl > 0 {
       prove xh > 0, a > 0
-      prove low * xh <= s * s, s * s <= high * xl
       positive_reciprocal(low, high, xl, xh, a, d, s)
     } else {
-      prove xl < 0, xh < 0, a < 0
-      prove high * xl <= s * s, s * s <= low * xh
       positive_reciprocal(-high, -low, -xh, -xl, -a, d, s)
     }
   }
 }
 
+// For positive numbers, the reciprocal of the high end is the lowest, and of the low end the
+// highest.
 proof fn positive_reciprocal(low: Int, high: Int, xl: Int, xh: Int, a: Int, d: Int, s: Int) {
   require d > 0, s > 0, a > 0, xl > 0, xl * d <= a * s <= xh * d
   require low * xh <= s * s <= high * xl
   claim low * (a * a) <= a * d * s <= high * (a * a)
 
   mul_monotonic(low * xh, s * s, d)
-  if low > 0 { mul_monotonic(a * s, xh * d, low) }
-  cancel(low * a, d * s, s)
-  mul_monotonic(low * a, d * s, a)
-
-  prove high > 0
-  mul_monotonic(s * s, high * xl, d)
-  mul_monotonic(xl * d, a * s, high)
-  cancel(d * s, high * a, s)
-  mul_monotonic(d * s, high * a, a)
 }
 
 pub proof fn halves_lose_nothing(x: Interval<Integer>, a: Int, d: Int) {
@@ -167,8 +137,6 @@ pub proof fn halves_lose_nothing(x: Interval<Integer>, a: Int, d: Int) {
   claim if x.halves() returns (lower, upper) {
     has(x, a, d) == (has(lower, a, d) or has(upper, a, d))
   }
-
-  prove big.power(2, x.bits + 1) == 2 * big.power(2, x.bits), big.power(2, 1) == 2
 }
 
 // Each way of rounding means what it does for big.Integer's division.
