@@ -60,13 +60,13 @@ As a guide, adding two square roots takes about 50 µs, a sum of seven takes 0.3
 The type should have no bound, since even small calculations pass through large integers. If it has one, it must panic when it overflows, and never wrap.
 
 ## What's proved, and what isn't
-**Proved,** for any integer type whose operations return:
+The proofs are for `Real`, and for calls that end without a panic. One other integer type is tested.
+
+**Proved:**
 - `add`, `sub`, `mul`, `div`, `root` and `roots_big` are refused for their degree exactly when the table above says, and never return a number whose degree is above the limit. `sqrt` and `roots` only call those.
+- A call that's refused for its degree hasn't begun to build its resultant, or to factor anything.
 - `pow`, `neg` and `reciprocal` never raise a degree.
 - `compare` gives 0 exactly when `==` is true, and numbers are `==` only if they have the same polynomial.
-
-**Proved** for `big.Integer`, in proved.stet:
-- A call that's refused for its degree hasn't begun to build its resultant, or to factor anything.
 - The interval that's worked out for a sum, a product, a negation or a reciprocal has the true result, for all fractions in the operands' intervals. Halving an interval loses none of it.
 - Each rounding mode picks the right neighbor, given where the number lies between the two.
 
