@@ -72,6 +72,13 @@ pub fn Algebraic.from_fraction_big(numerator: I, denominator: I) -> Algebraic<I>
 // so x^2 - 2 is [-2, 0, 1].
 pub fn Algebraic.roots(coefficients: [Int], max_degree: DegreeLimit) -> List<Algebraic<I>>
     fails DegreeTooHigh | Undefined {
+  claim (fails DegreeTooHigh)
+    == any i in 0..coefficients.size { i > max_degree and I.from_int(coefficients[i]).sign() != 0 }
+  claim (fails Undefined) == every n in coefficients { I.from_int(n).sign() == 0 }
+  claim if succeeds {
+    every root in result { root.degree() <= max_degree }
+  }
+
   Algebraic.roots_big(coefficients.map(n => I.from_int(n)), max_degree)
 }
 
@@ -79,6 +86,7 @@ pub fn Algebraic.roots_big(coefficients: [I], max_degree: DegreeLimit) -> List<A
     fails DegreeTooHigh | Undefined {
   claim (fails DegreeTooHigh)
     == any i in 0..coefficients.size { i > max_degree and coefficients[i].sign() != 0 }
+  claim (fails Undefined) == every n in coefficients { n.sign() == 0 }
   claim if succeeds {
     every root in result { root.degree() <= max_degree }
   }
@@ -175,6 +183,7 @@ pub fn Algebraic.mul(self, other: Algebraic<I>, max_degree: DegreeLimit) -> Alge
 pub fn Algebraic.div(self, other: Algebraic<I>, max_degree: DegreeLimit) -> Algebraic<I>
     fails DegreeTooHigh | Undefined {
   claim (fails DegreeTooHigh) == (@degree() * other.degree() > max_degree)
+  claim (fails Undefined) == (@degree() * other.degree() <= max_degree and other.sign() == 0)
   claim if succeeds { result.degree() <= max_degree }
 
   check_degree(i128(@degree()) * other.degree(), max_degree)
@@ -192,6 +201,7 @@ pub fn Algebraic.abs(self) -> Algebraic<I> {
 }
 
 pub fn Algebraic.reciprocal(self) -> Algebraic<I> fails Undefined {
+  claim fails == (@sign() == 0)
   claim if succeeds { result.degree() <= @degree() }
 
   if @sign() == 0 { fail Undefined.division_by_zero }
@@ -201,6 +211,7 @@ pub fn Algebraic.reciprocal(self) -> Algebraic<I> fails Undefined {
 // A power never has a higher degree than its base, so `x.pow(2)` works where `x.mul(x, …)` would be
 // refused. 0^0 is 1.
 pub fn Algebraic.pow(self, exponent: Int) -> Algebraic<I> fails Undefined {
+  claim fails == (exponent < 0 and @sign() == 0)
   claim if succeeds { result.degree() <= @degree() }
 
   base = if exponent < 0 { @reciprocal() } else { self }
@@ -213,6 +224,10 @@ pub fn Algebraic.pow(self, exponent: Int) -> Algebraic<I> fails Undefined {
 
 pub fn Algebraic.sqrt(self, max_degree: DegreeLimit) -> Algebraic<I>
     fails DegreeTooHigh | Undefined {
+  claim (fails DegreeTooHigh) == (@degree() * 2 > max_degree)
+  claim (fails Undefined) == (@degree() * 2 <= max_degree and @sign() < 0)
+  claim if succeeds { result.degree() <= max_degree }
+
   @root(2, max_degree)
 }
 
@@ -221,6 +236,7 @@ pub fn Algebraic.sqrt(self, max_degree: DegreeLimit) -> Algebraic<I>
 pub fn Algebraic.root(self, index: RootIndex, max_degree: DegreeLimit) -> Algebraic<I>
     fails DegreeTooHigh | Undefined {
   claim (fails DegreeTooHigh) == (@degree() * index > max_degree)
+  claim (fails Undefined) == (@degree() * index <= max_degree and @sign() < 0 and index % 2 == 0)
   claim if succeeds { result.degree() <= max_degree }
 
   check_degree(i128(@degree()) * index, max_degree)

@@ -265,6 +265,29 @@ test "a root is refused just when its index times the degree is above the limit"
   expect root_of(2).root(Int.max_value(), Int.max_value()) fails DegreeTooHigh { .. }
 }
 
+test "a square root or an equation is allowed exactly at the limit, and not above it" {
+  degree = each(2, 3, 8, 51)
+  equation = [-2].list() + List.filled(degree - 1, 0) + [1]
+  expect Real.roots(equation, degree - 1) fails DegreeTooHigh { .. }
+
+  x = Real.roots(equation, degree).last() else panic("2 has a root of every index")
+  expect x.degree() == degree
+  expect x.sqrt(2 * degree - 1) fails DegreeTooHigh { .. }
+  expect x.sqrt(2 * degree).degree() == 2 * degree
+}
+
+test "fractions need a limit of 1, and their square roots one of 2" {
+  expect whole(6).div(whole(3), 1).root(1, 1) == Real.roots([-2, 1], 1)[0]
+  expect whole(4).sqrt(1) fails DegreeTooHigh { degree: 2, max_degree: 1 }
+  expect whole(4).sqrt(2) == whole(2)
+}
+
+test "an operation that's both above the limit and undefined is refused for its degree" {
+  expect root_of(2).div(whole(0), 1) fails DegreeTooHigh { degree: 2, max_degree: 1 }
+  expect whole(-1).sqrt(1) fails DegreeTooHigh { degree: 2, max_degree: 1 }
+  expect whole(-1).sqrt(2) fails Undefined.even_root_of_negative
+}
+
 // Longer calculations
 
 type Step = add(Sample) | mul(Sample) | root(LowIndex)
