@@ -53,6 +53,12 @@ test "a root is the same number whichever polynomial it came from" {
   expect plain[1].to_fraction() is none and plain[1].degree() == 2
 }
 
+test "a root is the same number when it comes from a polynomial of high degree" {
+  // 1 + x + x^2 + … has no real root if its degree is even.
+  p = poly([-2, 0, 1]).mul(poly(List.filled(each(43, 61, 101), 1)))
+  expect Real.roots_big(p.coefficients, 128) == Real.roots([-2, 0, 1], limit)
+}
+
 test "closeness never counts as equality" {
   // These fractions are on either side of √2 in turn, and end up within 10^-300 of it.
   root_two = Real.roots([-2, 0, 1], limit)[1]
@@ -231,6 +237,11 @@ test "a power undoes a root, which keeps the number's sign" (a: Sample) {
   expect root.pow(index) == x and root.sign() == x.sign()
   expect x.pow(index).root(index, limit) == x
   expect_one_root(root)
+}
+
+test "a root of a high index is the same number however it's written" {
+  index = each(21, 25, 32)
+  expect whole(4).root(2 * index, limit) == whole(2).root(index, limit)
 }
 
 test "powers at the extremes" {

@@ -1,5 +1,5 @@
 import big { Integer }
-import ../helpers { int }
+import ../helpers { Small, int }
 
 type Weights = List<Int> where it.size <= 6
 
@@ -26,4 +26,14 @@ test "only the one short vector is kept" {
   [vector] = keep_short(knapsack(weights), int(3)) else panic("expected one vector")
   expect vector.map(entry => entry.mul(vector[0])) == [1, -1, 0, 1, 0].map(int)
   expect keep_short(knapsack(weights), int(2)).is_empty()
+}
+
+test "any vector within the bound is kept" (weights: [i8; 4], picks: [Small; 4]) {
+  basis = knapsack(weights.map(weight => Int(weight)))
+  vector =
+    picks.map(pick => int(pick)) + [dot(picks.map(pick => int(pick)), basis.map(row => row[4]))]
+  kept = keep_short(basis, dot(vector, vector))
+
+  // It adds no volume to the vectors that span it.
+  expect Lattice.new(kept + [vector]).volumes.last() == int(0)
 }
