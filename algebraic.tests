@@ -74,6 +74,39 @@ test "closeness never counts as equality" {
   expect close.size == 4 and close[1] != close[2] and close[1].compare(close[2]) == -1
 }
 
+fn expect_below(lower: Real, upper: Real) {
+  expect lower.compare(upper) == -1 and upper.compare(lower) == 1
+  expect lower != upper and upper != lower
+}
+
+test "numbers are in the right order, however many bits they share" {
+  scale = int(1).shl(each(5, 100, 5_000, 20_000, 70_000))
+  root_two = root_of(2)
+  floor = scale.mul(scale).mul_int(2).magnitude.sqrt().to_integer()
+  rising = [
+    Real.from_fraction_big(floor, scale),
+    root_two,
+    Real.from_fraction_big(floor.add_int(1), scale),
+    root_two.add(Real.from_fraction_big(int(1), scale), limit),
+  ]
+
+  for i, lower in rising {
+    for upper in rising[i + 1..] {
+      expect_below(lower, upper)
+      expect_below(upper.neg(), lower.neg())
+    }
+  }
+}
+
+test "two roots of one polynomial are in the right order when they share 9,000 bits" {
+  tiny = root_of(2).div(Real.from_big(int(1).shl(9_000)), limit)
+  third = Real.from_fraction(1, 3)
+  (below, above) = (third.sub(tiny, limit), third.add(tiny, limit))
+  expect below.coefficients() == above.coefficients()
+  expect_below(below, above)
+  expect above.sub(third, limit) == tiny and below.sub(third, limit) == tiny.neg()
+}
+
 test "a constant has no roots, unless it's zero" {
   expect Real.roots([5], 1).is_empty() and Real.roots([1, 0, 1], 2).is_empty()
   expect Real.roots([], 1) fails Undefined.zero_polynomial
@@ -100,6 +133,28 @@ test "a square root's digits are those of the integer square root" (n: u32, plac
   expect big.Integer.parse_decimal(positive.digits(places).replace(".", "")) == expected
   expect negative.digits(places) == "-{positive.digits(places)}"
   expect positive.floor() == int(Int(n).isqrt()) and negative.ceil() == int(-Int(n).isqrt())
+}
+
+test "an irrational number rounds as the fractions beside it do" {
+  (n, sign, places) = (each(2, 3, 6, 7, 9_999, 10_100, 10_101), each(-1, 1), each(0, 1, 2, 30))
+  x = Real.roots([-n, 0, 1], limit)[Int(sign > 0)]
+
+  // No rounding changes between two multiples of a half, so the quarter between them rounds alike.
+  halves = int(4 * n).mul(int(100).pow(places)).magnitude.sqrt().to_integer()
+  quarters = halves.mul_int(2).add_int(1).mul_int(sign)
+  for rounding in Round.all {
+    expected = quarters.div_rounded(int(4), rounding)
+    expect big.Integer.parse_decimal(x.digits(places, rounding).replace(".", "")) == expected
+    if places == 0 { expect x.round(rounding) == expected }
+  }
+}
+
+test "a rounding is right just below, at and just above a half" {
+  // This is the square root of 2.5^2 + offset / 10^100.
+  (offset, nearest) = each((-1, 2), (0, 2), (1, 3))
+  huge = int(10).pow(98)
+  roots = Real.roots_big([huge.mul_int(-625).sub_int(offset), int(0), huge.mul_int(100)], limit)
+  expect roots.map(root => root.round(:half_even)) == [int(-nearest), int(nearest)]
 }
 
 test "digits are cut off unless a rounding is given" {
