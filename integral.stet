@@ -7,7 +7,13 @@ import big { Integer }
 // A type of whole numbers. Its arithmetic has to be exact, so a type that can overflow must panic
 // when it does. The members that have bodies are optional, and are only worth replacing for speed.
 pub trait Integral: Owned + Copy {
+  // These two are only for proofs. A line that sets `is_proved` says which integer each value
+  // stands for, and has to prove the claims below. Any other line leaves both out.
+  const is_proved: Bool = false
+  spec exact_value(self) -> Int { 0 }
+
   from_int(n: Int) -> Self uses nothing
+    claim if Self.is_proved { result.exact_value() == n }
 
   // Returns none if the number doesn't fit.
   to_int(self) -> Int? uses nothing
@@ -17,21 +23,36 @@ pub trait Integral: Owned + Copy {
 
   // Returns -1, 0 or 1.
   sign(self) -> Int uses nothing
+    claim if Self.is_proved { result == sign_of(@exact_value()) }
+
   add(self, other: Self) -> Self uses nothing
+    claim if Self.is_proved { result.exact_value() == @exact_value() + other.exact_value() }
+
   sub(self, other: Self) -> Self uses nothing
+    claim if Self.is_proved { result.exact_value() == @exact_value() - other.exact_value() }
+
   mul(self, other: Self) -> Self uses nothing
+    claim if Self.is_proved { result.exact_value() == @exact_value() * other.exact_value() }
 
   // Rounds the quotient toward negative infinity. The divisor is never 0.
   floor_div(self, divisor: Self) -> Self uses nothing
 
   // Returns -1, 0 or 1, as this number is less than, equal to or greater than the other.
-  compare(self, other: Self) -> Int uses nothing { @sub(other).sign() }
+  compare(self, other: Self) -> Int uses nothing {
+    claim if Self.is_proved { result == sign_of(@exact_value() - other.exact_value()) }
+
+    @sub(other).sign()
+  }
 
   // Returns what `floor_div` leaves over, which has the divisor's sign.
   floor_mod(self, divisor: Self) -> Self uses nothing { @sub(@floor_div(divisor).mul(divisor)) }
 
   // Returns this number times 2^bits.
-  shl(self, bits: Size) -> Self uses nothing { @mul(power(Self.from_int(2), u64(bits))) }
+  shl(self, bits: Size) -> Self uses nothing {
+    claim if Self.is_proved { result.exact_value() == @exact_value() * big.power(2, bits) }
+
+    @mul(power(Self.from_int(2), u64(bits)))
+  }
 
   // Returns how many bits the number takes without its sign, which is 0 for zero.
   bit_length(self) -> Size uses nothing {
@@ -52,6 +73,9 @@ pub trait Integral: Owned + Copy {
 }
 
 pub Integer is Integral {
+  is_proved = true
+  spec fn exact_value(self) -> Int { @value() }
+
   fn from_int(n: Int) -> Integer { Integer.from_int(n) }
   fn to_int(self) -> Int? { @to_int() }
   fn decimal(self) -> Text { @decimal() }
@@ -69,6 +93,14 @@ pub Integer is Integral {
 
 fn divide(dividend: Integer, divisor: Integer) -> big.Division {
   dividend.div_rem_floor(divisor) else panic("the package never divides an integer by 0")
+}
+
+internal spec fn sign_of(n: Int) -> Int {
+  if n < 0 { -1 } else if n == 0 { 0 } else { 1 }
+}
+
+internal spec fn exact_values<I: Integral>(numbers: [I]) -> [Int] {
+  numbers.map(n => n.exact_value())
 }
 
 internal fn negated<I: Integral>(n: I) -> I { I.from_int(0).sub(n) }
@@ -101,7 +133,16 @@ internal fn dot<I: Integral>(a: [I], b: [I]) -> I {
 }
 
 internal fn power<I: Integral>(base: I, exponent: u64) -> I {
-  repeated_product(I.from_int(1), base, exponent, (a, b) => a.mul(b))
+  claim terminates
+  claim if I.is_proved {
+    result.exact_value() == big.power(base.exact_value(), exponent)
+  }
+
+  if exponent == 0 { return I.from_int(1) }
+
+  half = power(base, exponent / 2)
+  proof big.exponents_add(base.exact_value(), exponent / 2, exponent / 2)
+  if exponent % 2 == 0 { half.mul(half) } else { half.mul(half).mul(base) }
 }
 
 // Returns the floor of the root of a number that isn't negative, by Newton's method from above.

@@ -1,6 +1,7 @@
 // Polynomials in one variable, with integer coefficients.
 
-import ./integral { Integral, centered_mod, magnitude, negated, power_of_two }
+import big
+import ./integral { Integral, centered_mod, exact_values, magnitude, negated, power_of_two }
 
 // The coefficients start with the constant term. The last one isn't 0, so the zero polynomial has
 // none.
@@ -85,10 +86,24 @@ pub fn stretch<I: Integral>(edit terms: [I], factor: I) {
   }
 }
 
+// The value at n / d of the polynomial with these coefficients, times d^degree.
+pub spec fn evaluate(terms: [Int], n: Int, d: Int) -> Int {
+  if terms.is_empty() { return 0 }
+  terms[0] * big.power(d, terms.size - 1) + n * evaluate(terms[1..], n, d)
+}
+
 // Returns the value at numerator / denominator, times denominator^degree to make it whole.
 pub fn Polynomial.scaled_value(self, numerator: I, denominator: I) -> I {
+  spec terms = exact_values(@coefficients)
+  spec n = numerator.exact_value()
+  spec d = denominator.exact_value()
+  claim if I.is_proved { result.exact_value() == evaluate(terms, n, d) }
+
   var value = I.from_int(0), scale = I.from_int(1)
   for i, coefficient in reverse @coefficients {
+    invariant if I.is_proved { value.exact_value() == evaluate(terms[i..], n, d) }
+    invariant if I.is_proved and i > 0 { scale.exact_value() == big.power(d, terms.size - i) }
+
     value = value.mul(numerator).add(coefficient.mul(scale))
     if i > 0 { scale = scale.mul(denominator) }
   }
