@@ -140,6 +140,7 @@ internal fn power<I: Integral>(base: I, exponent: u64) -> I {
 
   if exponent == 0 { return I.from_int(1) }
 
+  // allow(deep-input): a u64 can only be halved 64 times.
   half = power(base, exponent / 2)
   proof big.exponents_add(base.exact_value(), exponent / 2, exponent / 2)
   if exponent % 2 == 0 { half.mul(half) } else { half.mul(half).mul(base) }

@@ -1,8 +1,9 @@
 // Finds intervals that each hold one root of a polynomial, by Descartes' rule of signs.
 
-import ./integral { Integral, negated, power_of_two }
+import ./integral { Integral, exact_values, negated, power_of_two }
 import ./interval { Interval }
 import ./polynomial { Polynomial, stretch }
+import ./proofs/substitution { divided, translated }
 
 // Returns true only if the polynomial has exactly one root in the interval, and changes its sign
 // there. It's true of every small enough interval around a root that isn't repeated.
@@ -36,8 +37,24 @@ pub fn most_roots<I: Integral>(polynomial: Polynomial<I>, interval: Interval<I>)
 
 // Replaces x with x + offset.
 fn translate<I: Integral>(edit terms: [I], offset: I) {
+  spec shift = offset.exact_value()
+  spec expected = translated(exact_values(old terms), shift)
+  claim if I.is_proved { exact_values(terms) == expected }
+
   for done in 1..terms.size {
-    for i in reverse done..terms.size { terms[i - 1] = terms[i - 1].add(terms[i].mul(offset)) }
+    invariant if I.is_proved {
+      exact_values(terms)[..done - 1] + translated(exact_values(terms)[done - 1..], shift)
+        == expected
+    }
+
+    spec start = exact_values(terms)
+    for i in reverse done..terms.size {
+      invariant if I.is_proved {
+        exact_values(terms) == start[..i - 1] + divided(start[i - 1..], shift)
+      }
+
+      terms[i - 1] = terms[i - 1].add(terms[i].mul(offset))
+    }
   }
 }
 

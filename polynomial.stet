@@ -2,6 +2,7 @@
 
 import big
 import ./integral { Integral, centered_mod, exact_values, magnitude, negated, power_of_two }
+import ./proofs/substitution { evaluate, stretched }
 
 // The coefficients start with the constant term. The last one isn't 0, so the zero polynomial has
 // none.
@@ -79,17 +80,21 @@ pub fn Polynomial.derivative(self) -> Polynomial<I> {
 
 // Replaces x with x * factor, in a polynomial's coefficients.
 pub fn stretch<I: Integral>(edit terms: [I], factor: I) {
+  spec expected = stretched(exact_values(old terms), factor.exact_value())
+  claim if I.is_proved { exact_values(terms) == expected }
+
   var scale = I.from_int(1)
-  for edit term in terms {
-    term = term.mul(scale)
+  for i in 0..terms.size {
+    invariant if I.is_proved { scale.exact_value() == big.power(factor.exact_value(), i) }
+    invariant if I.is_proved {
+      every j in 0..i { terms[j].exact_value() == expected[j] }
+    }
+
+    invariant every j in i..terms.size { identical(terms[j], (old terms)[j]) }
+
+    terms[i] = terms[i].mul(scale)
     scale = scale.mul(factor)
   }
-}
-
-// The value at n / d of the polynomial with these coefficients, times d^degree.
-pub spec fn evaluate(terms: [Int], n: Int, d: Int) -> Int {
-  if terms.is_empty() { return 0 }
-  terms[0] * big.power(d, terms.size - 1) + n * evaluate(terms[1..], n, d)
 }
 
 // Returns the value at numerator / denominator, times denominator^degree to make it whole.
