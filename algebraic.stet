@@ -9,6 +9,7 @@ import ./interval { Interval }
 import ./isolate { isolate_roots, isolates, most_roots }
 import ./narrow { narrow }
 import ./polynomial { Polynomial }
+import ./proofs/descartes { crosses_once }
 import ./resultant
 import ./rounding { rounds_up, with_point }
 
@@ -17,6 +18,9 @@ import ./rounding { rounds_up, with_point }
 pub type Algebraic<I: Integral> { polynomial: Polynomial<I>, interval: Interval<I> }
   claim @polynomial.degree() >= 1
   claim isolates(@polynomial, @interval)
+  claim if I.is_proved {
+    crosses_once(@polynomial.terms(), @interval.low_end(), @interval.high_end())
+  }
 
 // The numbers over Stet's own big integers.
 pub type Real = Algebraic<Integer>

@@ -1,11 +1,21 @@
 // Intervals whose ends are fractions with a power of two below, so that they never need reducing.
 
+import big
 import ./integral { Integral, ceil_div, negated, plus, power_of_two, repeated_product }
+import ./proofs/descartes { Fraction }
 
 // The numbers from low / 2^bits to high / 2^bits.
 pub data Interval<I: Integral> { low: I, high: I, bits: Size }
 
 pub fn Interval.denominator(self) -> I { power_of_two(@bits) }
+
+pub spec fn Interval.low_end(self) -> Fraction {
+  Fraction { n: @low.exact_value(), d: big.power(2, @bits) }
+}
+
+pub spec fn Interval.high_end(self) -> Fraction {
+  Fraction { n: @high.exact_value(), d: big.power(2, @bits) }
+}
 
 // Returns how many binary places are known: the interval is less than 1 / 2^precision wide.
 pub fn Interval.precision(self) -> Int { @bits - @high.sub(@low).bit_length() }

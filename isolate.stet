@@ -1,13 +1,26 @@
 // Finds intervals that each hold one root of a polynomial, by Descartes' rule of signs.
 
-import ./integral { Integral, exact_values, negated, power_of_two }
+import big
+import ./integral { Integral, exact_values, negated, power_of_two, sign_of }
 import ./interval { Interval }
 import ./polynomial { Polynomial, stretch }
-import ./proofs/substitution { divided, translated }
+import ./proofs/descartes { changes_sign_once, crosses_once, has_nonzero_ends, never_returns_to }
+import ./proofs/substitution { divided, shrunk, translated }
 
 // Returns true only if the polynomial has exactly one root in the interval, and changes its sign
 // there. It's true of every small enough interval around a root that isn't repeated.
 pub fn isolates<I: Integral>(polynomial: Polynomial<I>, interval: Interval<I>) -> Bool {
+  claim if I.is_proved and result {
+    crosses_once(polynomial.terms(), interval.low_end(), interval.high_end())
+  } by {
+    descartes.rule_of_signs(
+      polynomial.terms(),
+      interval.low_end().n,
+      interval.high_end().n,
+      big.power(2, interval.bits),
+    )
+  }
+
   at_low = polynomial.scaled_value(interval.low, interval.denominator())
   at_high = polynomial.scaled_value(interval.high, interval.denominator())
   polynomial.degree() >= 1
@@ -20,12 +33,23 @@ pub fn isolates<I: Integral>(polynomial: Polynomial<I>, interval: Interval<I>) -
 // Returns an upper bound on the number of roots strictly inside the interval. It's too high by an
 // even number, so a bound of 0 or 1 is exact.
 pub fn most_roots<I: Integral>(polynomial: Polynomial<I>, interval: Interval<I>) -> Size {
+  spec d = big.power(2, interval.bits)
+  spec opened =
+    descartes.opened_out(polynomial.terms(), interval.low_end().n, interval.high_end().n, d)
+  claim if I.is_proved and result == 1 and has_nonzero_ends(opened) { changes_sign_once(opened) }
+
   // Change the variable so that the interval runs from 0 to 1.
   var terms = copy polynomial.coefficients
   for i, term in polynomial.coefficients {
+    invariant if I.is_proved {
+      every j in 0..i { terms[j].exact_value() == shrunk(polynomial.terms(), d)[j] }
+    }
+
+    proof substitution.exponents_multiply(2, interval.bits, polynomial.degree() - i)
     terms[i] = term.shl(interval.bits * (polynomial.degree() - i))
   }
 
+  prove if I.is_proved { exact_values(terms) == shrunk(polynomial.terms(), d) }
   translate(edit terms, interval.low)
   stretch(edit terms, interval.high.sub(interval.low))
 
@@ -59,10 +83,26 @@ fn translate<I: Integral>(edit terms: [I], offset: I) {
 }
 
 fn sign_changes<I: Integral>(terms: [I]) -> Size {
-  signs = terms.map(term => term.sign()).filter(sign => sign != 0)
-  var changes = 0
-  for i in 1..signs.size {
-    if signs[i] != signs[i - 1] { changes += 1 }
+  spec values = exact_values(terms)
+  claim if I.is_proved and result == 1 and has_nonzero_ends(values) { changes_sign_once(values) }
+
+  var changes = 0, latest = 0
+  for i, term in terms {
+    invariant if i == 0 { changes == 0 and latest == 0 }
+    invariant if I.is_proved and i > 0 and values[i - 1] != 0 { latest == sign_of(values[i - 1]) }
+    invariant if I.is_proved and i > 0 and values[0] != 0 {
+      first = sign_of(values[0])
+      match changes {
+        0 => latest == first and every j in 0..i { sign_of(values[j]) != -first }
+        1 => latest == -first and never_returns_to(values[..i], first)
+        else => true
+      }
+    }
+
+    sign = term.sign()
+    if sign == 0 { continue }
+    if sign == -latest { changes += 1 }
+    latest = sign
   }
 
   changes

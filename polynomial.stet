@@ -20,6 +20,8 @@ pub fn Polynomial.from_ints(coefficients: [Int]) -> Polynomial<I> {
   Polynomial.new(coefficients.map(n => I.from_int(n)))
 }
 
+pub spec fn Polynomial.terms(self) -> [Int] { exact_values(@coefficients) }
+
 // The zero polynomial's degree is -1.
 pub fn Polynomial.degree(self) -> Int { @coefficients.size - 1 }
 
@@ -99,7 +101,7 @@ pub fn stretch<I: Integral>(edit terms: [I], factor: I) {
 
 // Returns the value at numerator / denominator, times denominator^degree to make it whole.
 pub fn Polynomial.scaled_value(self, numerator: I, denominator: I) -> I {
-  spec terms = exact_values(@coefficients)
+  spec terms = @terms()
   spec n = numerator.exact_value()
   spec d = denominator.exact_value()
   claim if I.is_proved { result.exact_value() == evaluate(terms, n, d) }

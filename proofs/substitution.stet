@@ -44,6 +44,16 @@ proof fn powers_multiply(a: Int, b: Int, exponent: Int) {
   if exponent > 0 { powers_multiply(a, b, exponent - 1) }
 }
 
+pub proof fn exponents_multiply(base: Int, m: Int, n: Int) {
+  require m >= 0, n >= 0
+  claim power(base, m * n) == power(power(base, m), n)
+
+  if n > 0 {
+    exponents_multiply(base, m, n - 1)
+    big.exponents_add(base, m, m * (n - 1))
+  }
+}
+
 pub proof fn value_at_unreduced(terms: [Int], n: Int, d: Int, common: Int) {
   claim evaluate(terms, n * common, d * common)
     == evaluate(terms, n, d) * power(common, terms.size - 1)
