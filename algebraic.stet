@@ -9,7 +9,8 @@ import ./interval { Interval }
 import ./isolate { isolate_roots, isolates, most_roots }
 import ./narrow { narrow }
 import ./polynomial { Polynomial }
-import ./proofs/descartes { crosses_once }
+import ./proofs/descartes { Fraction }
+import ./proofs/root { Root, floors_give_order, same_if_inside }
 import ./resultant
 import ./rounding { rounds_up, with_point }
 
@@ -18,9 +19,15 @@ import ./rounding { rounds_up, with_point }
 pub type Algebraic<I: Integral> { polynomial: Polynomial<I>, interval: Interval<I> }
   claim @polynomial.degree() >= 1
   claim isolates(@polynomial, @interval)
-  claim if I.is_proved {
-    crosses_once(@polynomial.terms(), @interval.low_end(), @interval.high_end())
-  }
+  claim if I.is_proved { @exact().is_isolated() }
+
+// The real number that this stands for.
+spec fn Algebraic.exact(self) -> Root {
+  Root { terms: @polynomial.terms(), low: @interval.low_end(), high: @interval.high_end() }
+}
+
+// Is -1, 0 or 1, as the number is below, at or above n / d.
+spec fn Algebraic.versus(self, n: Int, d: Int) -> Int { @exact().versus(Fraction { n, d }) }
 
 // The numbers over Stet's own big integers.
 pub type Real = Algebraic<Integer>
@@ -329,6 +336,13 @@ fn Algebraic.is_same_root(self, other: Algebraic<I>) -> Bool {
     }
   }
 
+  claim if I.is_proved {
+    result
+      == (@exact().is_same_as(other.exact()) and @polynomial.terms() == other.polynomial.terms())
+  } by {
+    same_if_inside(@exact(), other.exact())
+  }
+
   denominator = other.interval.denominator()
   @polynomial.equals(other.polynomial)
     and @compare_fraction(other.interval.low, denominator) > 0
@@ -338,6 +352,9 @@ fn Algebraic.is_same_root(self, other: Algebraic<I>) -> Bool {
 // Returns -1, 0 or 1, as this number is less than, equal to or greater than the other.
 pub fn Algebraic.compare(self, other: Algebraic<I>) -> Int {
   claim (result == 0) == (self == other)
+  claim if I.is_proved { (result == -1) == @exact().is_below(other.exact()) }
+  claim if I.is_proved { (result == 0) == @exact().is_same_as(other.exact()) }
+  claim if I.is_proved { (result == 1) == other.exact().is_below(@exact()) }
 
   if @is_same_root(other) { return 0 }
 
@@ -345,7 +362,11 @@ pub fn Algebraic.compare(self, other: Algebraic<I>) -> Int {
   var bits = first_precision
   loop {
     scale = power_of_two<I>(bits)
-    order = @floor_times(scale).compare(other.floor_times(scale))
+    (floor, other_floor) = (@floor_times(scale), other.floor_times(scale))
+    spec floors = (floor.exact_value(), other_floor.exact_value())
+    proof floors_give_order(@exact(), other.exact(), floors, scale.exact_value())
+
+    order = floor.compare(other_floor)
     if order != 0 { return order }
     bits *= 2
   }
@@ -355,10 +376,17 @@ pub fn Algebraic.compare(self, other: Algebraic<I>) -> Int {
 const first_precision = 8
 
 // Returns -1 if the number is negative, 0 if it's 0, and 1 if it's positive.
-pub fn Algebraic.sign(self) -> Int { @compare_fraction(I.from_int(0), I.from_int(1)) }
+pub fn Algebraic.sign(self) -> Int {
+  claim if I.is_proved { result == @versus(0, 1) }
+
+  @compare_fraction(I.from_int(0), I.from_int(1))
+}
 
 // Compares the number with a fraction whose denominator is positive.
 fn Algebraic.compare_fraction(self, numerator: I, denominator: I) -> Int {
+  spec d = denominator.exact_value()
+  claim if I.is_proved and d > 0 { result == @versus(numerator.exact_value(), d) }
+
   scaled = numerator.shl(@interval.bits)
   if scaled.compare(@interval.low.mul(denominator)) <= 0 { return 1 }
   if scaled.compare(@interval.high.mul(denominator)) >= 0 { return -1 }
@@ -408,6 +436,9 @@ fn Algebraic.round_times(self, scale: I, rounding: Round) -> I {
 // Returns the floor of the number times a positive scale.
 fn Algebraic.floor_times(self, scale: I) -> I {
   claim @compare_fraction(result, scale) >= 0 and @compare_fraction(plus(result, 1), scale) < 0
+  claim if I.is_proved and scale.exact_value() > 0 {
+    @exact().has_floor(result.exact_value(), scale.exact_value())
+  }
 
   // Exact comparisons have the last word, so a slip in the estimate can't give a wrong digit.
   var floor = @estimate_times(scale)

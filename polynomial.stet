@@ -35,6 +35,8 @@ pub fn Polynomial.coefficient(self, power: Size) -> I {
 }
 
 pub fn Polynomial.equals(self, other: Polynomial<I>) -> Bool {
+  claim if I.is_proved { result == (@terms() == other.terms()) }
+
   if @degree() != other.degree() { return false }
   for i, coefficient in @coefficients {
     if coefficient.compare(other.coefficients[i]) != 0 { return false }
