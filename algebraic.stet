@@ -10,7 +10,7 @@ import ./isolate { isolate_roots, isolates, most_roots }
 import ./narrow { narrow }
 import ./polynomial { Polynomial }
 import ./proofs/descartes { Fraction }
-import ./proofs/root { Root, floors_give_order, same_if_inside }
+import ./proofs/root { Root, floor_gives_rounding, floors_give_order, same_if_inside }
 import ./resultant
 import ./rounding { rounds_up, with_point }
 
@@ -398,15 +398,34 @@ fn Algebraic.compare_fraction(self, numerator: I, denominator: I) -> Int {
 
 // Rounding and printing them
 
-pub fn Algebraic.floor(self) -> I { @floor_times(I.from_int(1)) }
+pub fn Algebraic.floor(self) -> I {
+  claim if I.is_proved { @exact().rounds_to(result.exact_value(), 1, :floor) }
 
-pub fn Algebraic.ceil(self) -> I { @round(:ceiling) }
+  @floor_times(I.from_int(1))
+}
 
-pub fn Algebraic.round(self, rounding: Round) -> I { @round_times(I.from_int(1), rounding) }
+pub fn Algebraic.ceil(self) -> I {
+  claim if I.is_proved { @exact().rounds_to(result.exact_value(), 1, :ceiling) }
+
+  @round(:ceiling)
+}
+
+pub fn Algebraic.round(self, rounding: Round) -> I {
+  claim if I.is_proved { @exact().rounds_to(result.exact_value(), 1, rounding) }
+
+  @round_times(I.from_int(1), rounding)
+}
 
 // Returns the number in decimal, with this many digits after the point. By default the rest are cut
 // off, so each digit is the number's own. A result of zero has no minus sign.
 pub fn Algebraic.digits(self, places: Size, rounding: Round = :down) -> Text {
+  claim if I.is_proved {
+    any units: I {
+      @exact().rounds_to(units.exact_value(), big.power(10, places), rounding)
+        and result == with_point(units, places)
+    }
+  }
+
   with_point(@round_times(power(I.from_int(10), u64(places)), rounding), places)
 }
 
@@ -425,7 +444,11 @@ pub Algebraic<I: Integral> is Shown {
 
 // Rounds the number times a positive scale.
 fn Algebraic.round_times(self, scale: I, rounding: Round) -> I {
+  spec d = scale.exact_value()
+  claim if I.is_proved and d > 0 { @exact().rounds_to(result.exact_value(), d, rounding) }
+
   floor = @floor_times(scale)
+  proof floor_gives_rounding(@exact(), floor.exact_value(), d, rounding)
   if @compare_fraction(floor, scale) == 0 { return floor }
 
   is_odd = floor.floor_mod(I.from_int(2)).sign() != 0

@@ -36,6 +36,9 @@ pub trait Integral: Owned + Copy {
 
   // Rounds the quotient toward negative infinity. The divisor is never 0.
   floor_div(self, divisor: Self) -> Self uses nothing
+    claim if Self.is_proved and divisor.exact_value() != 0 {
+      result.exact_value() == @exact_value().floor_div(divisor.exact_value())
+    }
 
   // Returns -1, 0 or 1, as this number is less than, equal to or greater than the other.
   compare(self, other: Self) -> Int uses nothing {
@@ -45,7 +48,13 @@ pub trait Integral: Owned + Copy {
   }
 
   // Returns what `floor_div` leaves over, which has the divisor's sign.
-  floor_mod(self, divisor: Self) -> Self uses nothing { @sub(@floor_div(divisor).mul(divisor)) }
+  floor_mod(self, divisor: Self) -> Self uses nothing {
+    claim if Self.is_proved and divisor.exact_value() != 0 {
+      result.exact_value() == @exact_value().floor_mod(divisor.exact_value())
+    }
+
+    @sub(@floor_div(divisor).mul(divisor))
+  }
 
   // Returns this number times 2^bits.
   shl(self, bits: Size) -> Self uses nothing {

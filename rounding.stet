@@ -3,8 +3,7 @@
 import ./integral { Integral, magnitude }
 
 // Says whether a number that's strictly between two integers goes to the upper one. `versus_half`
-// is
-// -1, 0 or 1, as the number is below, at or above the point halfway between them.
+// is -1, 0 or 1, as the number is below, at or above the point halfway between them.
 pub fn rounds_up(rounding: Round, is_negative: Bool, is_floor_odd: Bool, versus_half: Int) -> Bool {
   match rounding {
     :floor => false

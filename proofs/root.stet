@@ -1,6 +1,7 @@
 // The real number that a polynomial and an interval stand for. As Dedekind showed, a number is
 // fixed by which fractions are below it, so that's how claims speak of one.
 
+import ../rounding { rounds_up }
 import ./descartes { Fraction, crosses_once, sign_at, sign_at_unreduced }
 
 // The point between two fractions at which a polynomial changes its sign.
@@ -29,6 +30,27 @@ pub spec fn Root.is_same_as(self, other: Root) -> Bool {
 // Says that the root times a positive scale has this floor.
 pub spec fn Root.has_floor(self, floor: Int, scale: Int) -> Bool {
   @versus(Fraction { n: floor, d: scale }) >= 0 and @versus(Fraction { n: floor + 1, d: scale }) < 0
+}
+
+// Says that the root times a positive scale rounds to `whole`.
+pub spec fn Root.rounds_to(self, whole: Int, scale: Int, rounding: Round) -> Bool {
+  is_negative = @versus(Fraction { n: 0, d: 1 }) < 0
+  side = @versus(Fraction { n: whole, d: scale })
+  lower_half = @versus(Fraction { n: 2 * whole - 1, d: 2 * scale })
+  upper_half = @versus(Fraction { n: 2 * whole + 1, d: 2 * scale })
+
+  is_floor = @has_floor(whole, scale)
+  is_ceiling = side <= 0 and @versus(Fraction { n: whole - 1, d: scale }) > 0
+  is_nearest = lower_half >= 0 and upper_half <= 0
+  match rounding {
+    :floor => is_floor
+    :ceiling => is_ceiling
+    :down => if is_negative { is_ceiling } else { is_floor }
+    :up => if is_negative { is_floor } else { is_ceiling }
+    :half_down => is_nearest and if is_negative { upper_half != 0 } else { lower_half != 0 }
+    :half_up => is_nearest and if is_negative { lower_half != 0 } else { upper_half != 0 }
+    :half_even => is_nearest and (whole % 2 == 0 or (lower_half != 0 and upper_half != 0))
+  }
 }
 
 // `versus` describes one point: as a fraction rises it goes from 1 to -1, and is 0 at most once.
@@ -77,6 +99,28 @@ pub proof fn floors_give_order(x: Root, y: Root, floors: (Int, Int), scale: Int)
     spec between = Fraction { n: max(floors.0, floors.1), d: scale }
     is_one_point(lower, Fraction { n: min(floors.0, floors.1) + 1, d: scale }, between)
     is_told_apart(lower, upper, between)
+  }
+}
+
+// A root's floor, and its side of the half above that, are all that rounding needs to know.
+pub proof fn floor_gives_rounding(root: Root, floor: Int, scale: Int, rounding: Round) {
+  spec applies = root.is_isolated() and scale > 0 and root.has_floor(floor, scale)
+  spec below = Fraction { n: floor, d: scale }
+  spec half = Fraction { n: 2 * floor + 1, d: 2 * scale }
+  spec goes_up =
+    root.versus(below) != 0 and rounds_up(rounding, floor < 0, floor % 2 != 0, root.versus(half))
+  claim if applies {
+    root.rounds_to(if goes_up { floor + 1 } else { floor }, scale, rounding)
+  }
+
+  if applies {
+    spec zero = Fraction { n: 0, d: 1 }
+    spec above = Fraction { n: floor + 1, d: scale }
+    is_one_point(root, zero, below)
+    is_one_point(root, above, zero)
+    is_one_point(root, Fraction { n: 2 * floor - 1, d: 2 * scale }, below)
+    is_one_point(root, below, half)
+    is_one_point(root, above, Fraction { n: 2 * floor + 3, d: 2 * scale })
   }
 }
 
