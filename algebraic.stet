@@ -134,6 +134,7 @@ fn rational<I: Integral>(line: Polynomial<I>) -> Algebraic<I> {
 // Every number is made here.
 fn checked<I: Integral>(polynomial: Polynomial<I>, interval: Interval<I>) -> Algebraic<I>? {
   claim if result is some(number) { number.degree() == polynomial.degree() }
+  claim if result is some(number) { identical(number.interval, interval) }
 
   if isolates(polynomial, interval) { Algebraic { polynomial, interval } } else { none }
 }
@@ -168,6 +169,9 @@ pub fn Algebraic.add(self, other: Algebraic<I>, max_degree: DegreeLimit) -> Alge
     fails DegreeTooHigh {
   claim (fails DegreeTooHigh) == (@degree() * other.degree() > max_degree)
   claim if succeeds { result.degree() <= max_degree }
+  claim if I.is_proved and succeeds and result.degree() > 1 {
+    result.interval.span().has_sum(@exact(), other.exact())
+  }
 
   check_degree(i128(@degree()) * other.degree(), max_degree)
   @sum(other)
@@ -177,6 +181,9 @@ pub fn Algebraic.sub(self, other: Algebraic<I>, max_degree: DegreeLimit) -> Alge
     fails DegreeTooHigh {
   claim (fails DegreeTooHigh) == (@degree() * other.degree() > max_degree)
   claim if succeeds { result.degree() <= max_degree }
+  claim if I.is_proved and succeeds and result.degree() > 1 {
+    result.interval.span().has_sum(@exact(), other.neg().exact())
+  }
 
   check_degree(i128(@degree()) * other.degree(), max_degree)
   @sum(other.neg())
@@ -186,6 +193,9 @@ pub fn Algebraic.mul(self, other: Algebraic<I>, max_degree: DegreeLimit) -> Alge
     fails DegreeTooHigh {
   claim (fails DegreeTooHigh) == (@degree() * other.degree() > max_degree)
   claim if succeeds { result.degree() <= max_degree }
+  claim if I.is_proved and succeeds and result.degree() > 1 {
+    result.interval.span().has_product(@exact(), other.exact())
+  }
 
   check_degree(i128(@degree()) * other.degree(), max_degree)
   @product(other)
@@ -196,6 +206,9 @@ pub fn Algebraic.div(self, other: Algebraic<I>, max_degree: DegreeLimit) -> Alge
   claim (fails DegreeTooHigh) == (@degree() * other.degree() > max_degree)
   claim (fails Undefined) == (@degree() * other.degree() <= max_degree and other.sign() == 0)
   claim if succeeds { result.degree() <= max_degree }
+  claim if I.is_proved and succeeds and result.degree() > 1 {
+    result.interval.span().has_product(@exact(), other.reciprocal().exact())
+  }
 
   check_degree(i128(@degree()) * other.degree(), max_degree)
   @product(other.reciprocal())
@@ -203,6 +216,7 @@ pub fn Algebraic.div(self, other: Algebraic<I>, max_degree: DegreeLimit) -> Alge
 
 pub fn Algebraic.neg(self) -> Algebraic<I> {
   claim result.degree() <= @degree()
+  claim if I.is_proved and result.degree() > 1 { result.interval.span().has_negation(@exact()) }
 
   single_out([resultant.of_negation(@polynomial)], bits => @enclosure(bits).neg())
 }
@@ -214,6 +228,9 @@ pub fn Algebraic.abs(self) -> Algebraic<I> {
 pub fn Algebraic.reciprocal(self) -> Algebraic<I> fails Undefined {
   claim fails == (@sign() == 0)
   claim if succeeds { result.degree() <= @degree() }
+  claim if I.is_proved and succeeds and result.degree() > 1 {
+    result.interval.span().has_reciprocal(@exact())
+  }
 
   if @sign() == 0 { fail Undefined.division_by_zero }
   single_out([resultant.of_reciprocal(@polynomial)], bits => @enclosure(bits).reciprocal())
@@ -264,16 +281,30 @@ pub fn Algebraic.root(self, index: RootIndex, max_degree: DegreeLimit) -> Algebr
 
 fn Algebraic.sum(self, other: Algebraic<I>) -> Algebraic<I> {
   claim result.degree() <= @degree() * other.degree()
+  claim if I.is_proved and result.degree() > 1 {
+    result.interval.span().has_sum(@exact(), other.exact())
+  }
 
   candidates = @candidates(other, resultant.of_sum(@polynomial, other.polynomial))
-  single_out(candidates, bits => @enclosure(bits).add(other.enclosure(bits)))
+  single_out(candidates, bits => {
+    interval = @enclosure(bits).add(other.enclosure(bits))
+    prove if I.is_proved { interval.span().has_sum(@exact(), other.exact()) }
+    interval
+  })
 }
 
 fn Algebraic.product(self, other: Algebraic<I>) -> Algebraic<I> {
   claim result.degree() <= @degree() * other.degree()
+  claim if I.is_proved and result.degree() > 1 {
+    result.interval.span().has_product(@exact(), other.exact())
+  }
 
   candidates = @candidates(other, resultant.of_product(@polynomial, other.polynomial))
-  single_out(candidates, bits => @enclosure(bits).mul(other.enclosure(bits)))
+  single_out(candidates, bits => {
+    interval = @enclosure(bits).mul(other.enclosure(bits))
+    prove if I.is_proved { interval.span().has_product(@exact(), other.exact()) }
+    interval
+  })
 }
 
 // Returns the irreducible factors of two numbers' resultant.
@@ -317,6 +348,8 @@ fn single_out<I: Integral>(
 
 // Returns an interval around the number that's 1 / 2^bits wide.
 fn Algebraic.enclosure(self, bits: Size) -> Interval<I> {
+  claim if I.is_proved { result.span().has_root(@exact()) }
+
   low = @floor_times(power_of_two(bits))
   Interval { high: plus(low, 1), low, bits }
 }

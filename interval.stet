@@ -3,11 +3,16 @@
 import big
 import ./integral { Integral, ceil_div, negated, plus, power_of_two, repeated_product }
 import ./proofs/descartes { Fraction }
+import ./proofs/span { Span, corners_bound_products, ends_bound_reciprocals }
 
 // The numbers from low / 2^bits to high / 2^bits.
 pub data Interval<I: Integral> { low: I, high: I, bits: Size }
 
 pub fn Interval.denominator(self) -> I { power_of_two(@bits) }
+
+pub spec fn Interval.span(self) -> Span {
+  Span { low: @low.exact_value(), high: @high.exact_value(), d: big.power(2, @bits) }
+}
 
 pub spec fn Interval.low_end(self) -> Fraction {
   Fraction { n: @low.exact_value(), d: big.power(2, @bits) }
@@ -23,6 +28,8 @@ pub fn Interval.precision(self) -> Int { @bits - @high.sub(@low).bit_length() }
 // Returns the interval with each end moved out by 1 / 2^bits, so that all of this one is strictly
 // inside it.
 pub fn Interval.widened(self) -> Interval<I> {
+  claim if I.is_proved { result.span().has_all(@span()) }
+
   Interval { low: plus(@low, -1), high: plus(@high, 1), bits: @bits }
 }
 
@@ -41,17 +48,23 @@ pub fn Interval.halves(self) -> (Interval<I>, Interval<I>) {
 // ends are rounded outward.
 
 pub fn Interval.neg(self) -> Interval<I> {
+  claim if I.is_proved { result.span().has_negations(@span()) }
+
   Interval { low: negated(@high), high: negated(@low), bits: @bits }
 }
 
 pub fn Interval.add(self, other: Interval<I>) -> Interval<I> {
   require @bits == other.bits
+  claim if I.is_proved { result.span().has_sums(@span(), other.span()) }
 
   Interval { low: @low.add(other.low), high: @high.add(other.high), bits: @bits }
 }
 
 pub fn Interval.mul(self, other: Interval<I>) -> Interval<I> {
   require @bits == other.bits
+  claim if I.is_proved { result.span().has_products(@span(), other.span()) } by {
+    corners_bound_products(result.span(), @span(), other.span())
+  }
 
   (least_at_low, most_at_low) = in_order(@low.mul(other.low), @low.mul(other.high))
   (least_at_high, most_at_high) = in_order(@high.mul(other.low), @high.mul(other.high))
@@ -73,6 +86,10 @@ pub fn Interval.pow(self, exponent: u64) -> Interval<I> {
 
 // Returns none if the interval has 0 in it.
 pub fn Interval.reciprocal(self) -> Interval<I>? {
+  claim if I.is_proved and result is some(inverse) { inverse.span().has_reciprocals(@span()) } by {
+    if result is some(found) { ends_bound_reciprocals(found.span(), @span()) }
+  }
+
   if @low.sign() * @high.sign() <= 0 { return none }
 
   one = @denominator().mul(@denominator())

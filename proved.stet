@@ -5,6 +5,7 @@ import big { Integer, is_rounded_quotient }
 import ./algebraic { DegreeLimit, DegreeTooHigh, Real, RootIndex }
 import ./factoring/factor { irreducible_factors }
 import ./interval { Interval }
+import ./proofs/descartes { Fraction }
 import ./resultant
 import ./rounding { rounds_up }
 
@@ -42,100 +43,9 @@ pub fn refusal_comes_first(x: Real, call: Call, max_degree: DegreeLimit) {
   }
 }
 
-// Says whether the interval has the fraction numerator / denominator.
-spec fn has(interval: Interval<Integer>, numerator: Int, denominator: Int) -> Bool {
-  scaled = numerator * big.power(2, interval.bits)
-  interval.low.value() * denominator <= scaled <= interval.high.value() * denominator
-}
-
-pub proof fn negation_is_enclosed(x: Interval<Integer>, a: Int, d: Int) {
-  require d > 0, has(x, a, d)
-  claim has(x.neg(), -a, d)
-}
-
-pub proof fn sum_is_enclosed(x: Interval<Integer>, y: Interval<Integer>, a: Int, b: Int, d: Int) {
-  require d > 0, x.bits == y.bits, has(x, a, d), has(y, b, d)
-  claim has(x.add(y), a + b, d)
-}
-
-pub proof fn product_is_enclosed(
-  x: Interval<Integer>,
-  y: Interval<Integer>,
-  a: Int,
-  b: Int,
-  d: Int,
-) {
-  require d > 0, x.bits == y.bits, has(x, a, d), has(y, b, d)
-  claim if x.mul(y) returns product { has(product, a * b, d * d) }
-
-  if x.mul(y) returns product {
-    spec s = big.power(2, x.bits)
-    spec low = product.low.value()
-    spec high = product.high.value()
-    spec xl = x.low.value()
-    spec xh = x.high.value()
-    spec yl = y.low.value()
-    spec yh = y.high.value()
-    prove x.denominator().value() == s
-    prove low * s <= xl * yl, low * s <= xl * yh, low * s <= xh * yl, low * s <= xh * yh
-    prove high * s >= xl * yl, high * s >= xl * yh, high * s >= xh * yl, high * s >= xh * yh
-    above_the_corners(low, xl, xh, yl, yh, a, b, d, s)
-    above_the_corners(-high, -xh, -xl, yl, yh, -a, b, d, s)
-  }
-}
-
-// A product is least at a corner. The ends are in units of 1 / s, and a and b in units of 1 / d.
-proof fn above_the_corners(
-  bound: Int,
-  xl: Int,
-  xh: Int,
-  yl: Int,
-  yh: Int,
-  a: Int,
-  b: Int,
-  d: Int,
-  s: Int,
-) {
-  require d > 0, s > 0, xl * d <= a * s <= xh * d, yl * d <= b * s <= yh * d
-  require bound * s <= xl * yl, bound * s <= xl * yh, bound * s <= xh * yl, bound * s <= xh * yh
-  claim bound * (d * d) <= a * b * s
-}
-
-// The reciprocal of a / d is written as (a * d) / (a * a), which has a positive denominator.
-pub proof fn reciprocal_is_enclosed(x: Interval<Integer>, a: Int, d: Int) {
-  require d > 0, has(x, a, d)
-  claim if x.reciprocal() is some(inverse) { a != 0 and has(inverse, a * d, a * a) }
-
-  if x.reciprocal() is some(inverse) {
-    spec s = big.power(2, x.bits)
-    spec xl = x.low.value()
-    spec xh = x.high.value()
-    spec low = inverse.low.value()
-    spec high = inverse.high.value()
-    prove x.denominator().value() == s
-    if xl > 0 {
-      prove xh > 0, a > 0
-      positive_reciprocal(low, high, xl, xh, a, d, s)
-    } else {
-      positive_reciprocal(-high, -low, -xh, -xl, -a, d, s)
-    }
-  }
-}
-
-// For positive numbers, the reciprocal of the high end is the lowest, and of the low end the
-// highest.
-proof fn positive_reciprocal(low: Int, high: Int, xl: Int, xh: Int, a: Int, d: Int, s: Int) {
-  require d > 0, s > 0, a > 0, xl > 0, xl * d <= a * s <= xh * d
-  require low * xh <= s * s <= high * xl
-  claim low * (a * a) <= a * d * s <= high * (a * a)
-
-  mul_monotonic(low * xh, s * s, d)
-}
-
-pub proof fn halves_lose_nothing(x: Interval<Integer>, a: Int, d: Int) {
-  require d > 0
+pub proof fn halves_lose_nothing(x: Interval<Integer>, a: Fraction) {
   claim if x.halves() returns (lower, upper) {
-    has(x, a, d) == (has(lower, a, d) or has(upper, a, d))
+    x.span().has(a) == (lower.span().has(a) or upper.span().has(a))
   }
 }
 

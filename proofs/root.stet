@@ -7,7 +7,10 @@ import ./descartes { Fraction, crosses_once, sign_at, sign_at_unreduced }
 // The point between two fractions at which a polynomial changes its sign.
 pub spec data Root { terms: List<Int>, low: Fraction, high: Fraction }
 
-pub spec fn Root.is_isolated(self) -> Bool { crosses_once(@terms, @low, @high) }
+pub spec fn Root.is_isolated(self) -> Bool {
+  opaque
+  crosses_once(@terms, @low, @high)
+}
 
 // Is -1, 0 or 1, as the root is below, at or above the fraction.
 pub spec fn Root.versus(self, x: Fraction) -> Int {
