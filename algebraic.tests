@@ -45,6 +45,21 @@ test "every real root is found once, in order" (left: Terms, right: Terms) {
   }
 }
 
+test "all the roots of a Chebyshev polynomial are found, and equal those of its divisors" {
+  // The roots of chebyshev[n] are cos(kπ / 2n), for each odd k below 2n.
+  var chebyshev = [poly([1]), poly([0, 1])].list()
+  for n in 2..=45 {
+    chebyshev.push(chebyshev[n - 1].mul(poly([0, 2])).sub(chebyshev[n - 2]))
+  }
+
+  roots = Real.roots_big(chebyshev[45].coefficients, limit)
+  expect roots.size == 45
+  for step in [3, 5, 45] {
+    shared = List.filled_by(45 / step, i => roots[i * step + step / 2])
+    expect shared == Real.roots_big(chebyshev[45 / step].coefficients, limit)
+  }
+}
+
 test "a root is the same number whichever polynomial it came from" {
   // These are x^2 - 2 and (x^2 - 2)(2x - 3).
   plain = Real.roots([-2, 0, 1], limit)
@@ -299,6 +314,24 @@ test "a root of a high index is the same number however it's written" {
   expect whole(4).root(2 * index, limit) == whole(2).root(index, limit)
 }
 
+test "roots of 2 multiply as their exponents add, at high degrees" {
+  (m, n) = each((5, 9), (6, 10), (7, 7))
+  (x, y) = (whole(2).root(m, limit), whole(2).root(n, limit))
+  finest = whole(2).root(m * n, limit)
+  expect x.mul(y, limit) == finest.pow(m + n)
+  expect y.div(x, limit) == finest.pow(m - n)
+}
+
+test "a power or a root is singled out when its neighbor is very close" {
+  tiny = root_of(2).div(Real.from_big(int(1).shl(each(40, 5_000))), limit)
+  center = Real.from_fraction(each(-5, 5), 3)
+  (below, above) = (center.sub(tiny, limit), center.add(tiny, limit))
+  expect_below(below.pow(3), above.pow(3))
+  expect_below(above.pow(-1), below.pow(-1))
+  expect_below(below.root(3, limit), above.root(3, limit))
+  expect below.pow(3).root(3, limit) == below and above.pow(3).root(3, limit) == above
+}
+
 test "powers at the extremes" {
   expect whole(0).pow(0) == whole(1) and whole(0).pow(Int.max_value()) == whole(0)
   expect whole(0).pow(-1) fails Undefined.division_by_zero
@@ -352,6 +385,14 @@ test "an operation that's both above the limit and undefined is refused for its 
   expect root_of(2).div(whole(0), 1) fails DegreeTooHigh { degree: 2, max_degree: 1 }
   expect whole(-1).sqrt(1) fails DegreeTooHigh { degree: 2, max_degree: 1 }
   expect whole(-1).sqrt(2) fails Undefined.even_root_of_negative
+}
+
+test "an undefined operation says why" {
+  expect Undefined.all.map(reason => "{reason}") == [
+    "division by zero",
+    "a negative number has no real root of an even index",
+    "every number is a root of the zero polynomial",
+  ]
 }
 
 // Longer calculations

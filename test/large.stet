@@ -41,4 +41,12 @@ fn main() {
 
   difference = sum_of_square_roots([2, 3, 5, 28]).sub(sum_of_square_roots([2, 3, 5, 7]), limit)
   check("a degree of 256 that falls to 2", difference == Real.from_int(7).sqrt(limit))
+
+  a = two.root(9, limit).add(Real.from_int(1), limit)
+  b = Real.from_int(3).root(11, limit).sub(two, limit)
+  check("a product of degree 99", a.mul(b, limit).digits(30) == "-1.861587937361985284487454934074")
+  check(
+    "a quotient of degree 99",
+    a.div(b, limit).digits(30) == "-2.324170902982926481611496730143",
+  )
 }
