@@ -88,7 +88,12 @@ pub Integer is Integral {
   fn from_int(n: Int) -> Integer { Integer.from_int(n) }
   fn to_int(self) -> Int? { @to_int() }
   fn decimal(self) -> Text { @decimal() }
-  fn sign(self) -> Int { @sign() }
+
+  // big's own `sign` has no claim, and with it this line can't be proved in an importer's program.
+  fn sign(self) -> Int {
+    if @is_zero() { 0 } else if @negative { -1 } else { 1 }
+  }
+
   fn add(self, other: Integer) -> Integer { @add(other) }
   fn sub(self, other: Integer) -> Integer { @sub(other) }
   fn mul(self, other: Integer) -> Integer { @mul(other) }
