@@ -94,8 +94,6 @@ pub fn stretch<I: Integral>(edit terms: [I], factor: I) {
       every j in 0..i { terms[j].exact_value() == expected[j] }
     }
 
-    invariant every j in i..terms.size { identical(terms[j], (old terms)[j]) }
-
     terms[i] = terms[i].mul(scale)
     scale = scale.mul(factor)
   }

@@ -74,7 +74,6 @@ pub proof fn rule_of_signs(terms: [Int], low: Int, high: Int, d: Int) {
     } by {
       opening_keeps_signs(terms, low, high, d, a)
       opening_keeps_signs(terms, low, high, d, b)
-      sign_of_multiple(b.n * a.d - a.n * b.d, (high - low) * d)
       one_positive_root(
         opened,
         Fraction { n: high * b.d - b.n * d, d: b.n * d - low * b.d },
@@ -109,7 +108,6 @@ pub proof fn sign_at_unreduced(terms: [Int], x: Fraction, common: Int) {
   claim sign_of(evaluate(terms, x.n * common, x.d * common)) == sign_at(terms, x)
 
   substitution.value_at_unreduced(terms, x.n, x.d, common)
-  sign_of_multiple(evaluate(terms, x.n, x.d), power(common, terms.size - 1))
 }
 
 proof fn sign_of_multiple(n: Int, times: Int) {
@@ -122,10 +120,6 @@ proof fn signs_at_the_ends(terms: [Int], positive: Int) {
   require not terms.is_empty(), positive > 0
   claim sign_of(evaluate(terms, 0, positive)) == sign_of(terms[0])
   claim sign_of(evaluate(terms, positive, 0)) == sign_of(terms[terms.size - 1])
-
-  substitution.value_of_reversed(terms, 0, positive)
-  sign_of_multiple(terms[0], power(positive, terms.size - 1))
-  sign_of_multiple(terms[terms.size - 1], power(positive, terms.size - 1))
 }
 
 // Here `a` may be 0, and `b` may be infinite.
@@ -133,13 +127,13 @@ proof fn one_positive_root(terms: [Int], a: Fraction, b: Fraction) {
   require changes_sign_once(terms), a.n >= 0, a.d >= 0, b.n >= 0, b.d >= 0, a.n * b.d < b.n * a.d
   claim sign_at(terms, a) == sign_of(terms[0]) or sign_at(terms, b) == -sign_of(terms[0])
 
-  prove a.d > 0, b.n > 0
-
   if a.n == 0 {
+    // At 0 it has the constant's sign.
     signs_at_the_ends(terms, a.d)
   } else if b.d == 0 {
     signs_at_the_ends(terms, b.n)
   } else {
+    // Put both over one denominator.
     sign_at_unreduced(terms, a, b.d)
     sign_at_unreduced(terms, b, a.d)
     moves_away(terms, sign_of(terms[0]), a.n * b.d, b.n * a.d, a.d * b.d)

@@ -62,7 +62,6 @@ pub proof fn is_one_point(root: Root, a: Fraction, b: Fraction) {
   claim if a.is_at_most(b) { root.versus(a) >= root.versus(b) }
   claim if a.is_below(b) { root.versus(a) == 1 or root.versus(b) == -1 }
 
-  fractions_are_ordered(a, b, root.low)
   fractions_are_ordered(root.high, a, b)
   if a.is_at_most(b) and b.is_at_most(a) {
     sign_at_unreduced(root.terms, a, b.d)
@@ -70,7 +69,7 @@ pub proof fn is_one_point(root: Root, a: Fraction, b: Fraction) {
   }
 }
 
-pub proof fn fractions_are_ordered(a: Fraction, b: Fraction, c: Fraction) {
+proof fn fractions_are_ordered(a: Fraction, b: Fraction, c: Fraction) {
   claim if a.is_at_most(b) and b.is_at_most(c) { a.is_at_most(c) }
 }
 
@@ -137,15 +136,14 @@ pub proof fn same_if_inside(root: Root, other: Root) {
   prove other.versus(other.low) == 1, other.versus(other.high) == -1
 
   if root.terms == other.terms and root.versus(other.low) == 1 and root.versus(other.high) == -1 {
-    // The sign changes where the two intervals overlap, so it starts the same in both.
     spec low = if root.low.is_at_most(other.low) { other.low } else { root.low }
     spec high = if other.high.is_at_most(root.high) { other.high } else { root.high }
     sign_gives_side(root, low)
     sign_gives_side(root, high)
     prove low.is_below(high)
+
+    // The sign changes where the two intervals overlap, so it starts the same in both.
     prove sign_at(root.terms, root.low) == sign_at(other.terms, other.low)
-    sign_gives_side(other, low)
-    sign_gives_side(other, high)
     prove every x: Fraction { x.d <= 0 or root.versus(x) == other.versus(x) } by {
       is_one_point(root, x, other.low)
       is_one_point(root, other.high, x)

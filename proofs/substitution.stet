@@ -93,7 +93,6 @@ pub proof fn value_of_reversed(terms: [Int], n: Int, d: Int) {
   claim evaluate(terms.reversed(), n, d) == evaluate(terms, d, n)
 
   if not terms.is_empty() {
-    prove terms.reversed() == terms[1..].reversed() + [terms[0]]
     value_of_reversed(terms[1..], n, d)
     value_with_leading(terms[1..].reversed(), terms[0], n, d)
   }
@@ -103,10 +102,7 @@ proof fn value_with_leading(terms: [Int], leading: Int, n: Int, d: Int) {
   claim evaluate(terms + [leading], n, d)
     == evaluate(terms, n, d) * d + leading * power(n, terms.size)
 
-  if not terms.is_empty() {
-    prove (terms + [leading])[1..] == terms[1..] + [leading]
-    value_with_leading(terms[1..], leading, n, d)
-  }
+  if not terms.is_empty() { value_with_leading(terms[1..], leading, n, d) }
 }
 
 pub proof fn value_of_translated(terms: [Int], offset: Int, n: Int, d: Int) {
@@ -114,7 +110,6 @@ pub proof fn value_of_translated(terms: [Int], offset: Int, n: Int, d: Int) {
   claim evaluate(translated(terms, offset), n, d) == evaluate(terms, n + offset * d, d)
 
   if terms.size > 1 {
-    prove translated(terms, offset)[1..] == translated(divided(terms, offset)[1..], offset)
     value_of_translated(divided(terms, offset)[1..], offset, n, d)
     division_multiplies_back(terms, offset, n, d)
   }
@@ -127,8 +122,5 @@ proof fn division_multiplies_back(terms: [Int], offset: Int, n: Int, d: Int) {
   claim evaluate(terms, n + offset * d, d)
     == division[0] * power(d, terms.size - 1) + n * evaluate(division[1..], n + offset * d, d)
 
-  if terms.size > 1 {
-    prove division[1..] == divided(terms[1..], offset)
-    division_multiplies_back(terms[1..], offset, n, d)
-  }
+  if terms.size > 1 { division_multiplies_back(terms[1..], offset, n, d) }
 }
