@@ -4,10 +4,16 @@
 import big { Integer, is_rounded_quotient }
 import ./algebraic { DegreeLimit, DegreeTooHigh, Real, RootIndex }
 import ./factoring/factor { irreducible_factors }
+import ./integral { Integral }
 import ./interval { Interval }
 import ./proofs/descartes { Fraction }
 import ./resultant
 import ./rounding { rounds_up }
+
+// Most claims begin with `if I.is_proved`, so without this they could all say nothing.
+pub proof fn claims_apply_to_big_integers(n: Integer) {
+  claim Integer.is_proved and n.exact_value() == n.value()
+}
 
 // Every call that takes a degree limit.
 pub type Call =
