@@ -55,23 +55,32 @@ Each result is then reduced to its minimal polynomial, so degrees fall again whe
 As a guide, adding two square roots takes about 50 µs, a sum of seven takes 0.3 s (degree 128), the 1000th root of 2 takes 10 s or more, and a million digits of √2 take 0.6 s. The limit doesn't bound the size of coefficients, so if an exponent, a count of places or an integer comes from outside, limit that yourself.
 
 ## Your own integer type
-`Real` is `Algebraic<big.Integer>`. For another type, give it a line for `Integral`, and use `Algebraic<YourType>`. The line needs `from_int`, `to_int`, `decimal`, `sign`, `add`, `sub`, `mul` and `floor_div`. integral.stet describes them, along with five more that you can supply for speed, and its line for `big.Integer` is an example. Import the trait with `import local/algebraic/integral { Integral }`.
+`Real` is `Algebraic<big.Integer>`. For another type, give it a line for `Integral`, and use `Algebraic<YourType>`. The line needs `from_int`, `to_int`, `decimal`, `sign`, `add`, `sub`, `mul` and `floor_div`. integral.stet describes them, along with five more that you can supply for speed, and its line for `big.Integer` is an example. Leave out `is_proved` and `exact_value`, which are only for proofs. Import the trait with `import local/algebraic/integral { Integral }`.
 
 The type should have no bound, since even small calculations pass through large integers. If it has one, it must panic when it overflows, and never wrap.
 
 ## What's proved, and what isn't
-The proofs are for `Real`, and for calls that end without a panic. One other integer type is tested.
+The proofs are for `Real`, and for calls that end without a panic. One other integer type is tested. To a proof, a number is the point in its interval where its polynomial changes sign, and is known by which fractions are below it (proofs/root.stet).
 
 **Proved:**
-- `add`, `sub`, `mul`, `div`, `root` and `roots_big` are refused for their degree exactly when the table above says, and never return a number whose degree is above the limit. `sqrt` and `roots` only call those.
+- `compare` and `sign` give the right one of -1, 0 and 1, however close the numbers are.
+- Two numbers are `==` only if they're the same number, so closeness never counts. The same number with the same polynomial is always `==`, whatever its intervals.
+- `floor`, `ceil` and `round` give the right integer in every rounding mode, and `digits` prints the rightly rounded number of units of its last place. Writing that integer out with a point is only tested.
+- `add`, `sub`, `mul`, `div`, `sqrt`, `root`, `roots` and `roots_big` are refused for their degree exactly when the table above says, and never return a number whose degree is above the limit.
 - A call that's refused for its degree hasn't begun to build its resultant, or to factor anything.
+- `div`, `reciprocal`, `pow`, `sqrt`, `root`, `roots` and `roots_big` fail with `Undefined` exactly when they have no answer, unless they're refused for their degree.
 - `pow`, `neg` and `reciprocal` never raise a degree.
-- `compare` gives 0 exactly when `==` is true, and numbers are `==` only if they have the same polynomial.
-- The interval that's worked out for a sum, a product, a negation or a reciprocal has the true result, for all fractions in the operands' intervals. Halving an interval loses none of it.
-- Each rounding mode picks the right neighbor, given where the number lies between the two.
+- If `add`, `mul`, `neg` or `reciprocal` returns a number whose degree is above 1, its interval has the true result. `sub` and `div` do the same for the sum with `other.neg()` and the product with `other.reciprocal()`. That the true result is a root of the polynomial is only tested.
 
 **Checked on every call,** with a proof that no path skips the check:
-- A number is only made once Descartes' rule of signs shows that its interval has exactly one root of its polynomial.
-- The floor that rounding and digits start from is confirmed by exact comparisons on both sides.
+- A number is only made once Descartes' rule of signs shows that its interval has one root. The check itself is proved to mean that the polynomial changes sign exactly once there, and is 0 at no other fraction. That proof leaves out an irrational root at which the sign doesn't change, which an irreducible polynomial can't have.
 
-**Only tested:** the two checks above themselves, resultants, factoring, narrowing, the intervals for powers and roots, and so that arithmetic gives the right root, that equality and order are right, and that every call ends. The tests compare with Sturm's theorem, Sylvester's determinant, integer square roots, known identities and digits from Python.
+**Only tested:**
+- Factoring, and so that each polynomial is irreducible, and that the same number always gets the same one. If it didn't, `==` would be false for equal numbers and `compare` would never end. The tests use polynomials whose factors are known, up to degree 262, and give the lattice the worst errors that it has to allow.
+- That arithmetic has the right polynomial, which takes resultants and the choice among their factors, and that a result which is a fraction is right.
+- That `pow`, `sqrt` and `root` give the right number.
+- That `from_int`, `from_fraction` and their `_big` forms make the number that they're given, and that `roots` finds each root once and in order.
+- `coefficients`, `bounds`, `to_fraction` and how a number prints.
+- That every call ends, and doesn't panic.
+
+The tests compare with Sturm's theorem, Sylvester's determinant, integer square roots, known identities and digits from Python.
