@@ -332,6 +332,11 @@ test "a power or a root is singled out when its neighbor is very close" {
   expect below.pow(3).root(3, limit) == below and above.pow(3).root(3, limit) == above
 }
 
+test "a daily rate compounds to two years' interest" {
+  daily = Real.from_fraction(105, 100).root(365, 365)
+  expect daily.pow(730) == Real.from_fraction(11_025, 10_000)
+}
+
 test "powers at the extremes" {
   expect whole(0).pow(0) == whole(1) and whole(0).pow(Int.max_value()) == whole(0)
   expect whole(0).pow(-1) fails Undefined.division_by_zero
