@@ -23,6 +23,36 @@ pub Basic is Integral {
   }
 }
 
+// An integer that knows what it cost, so that a test of speed doesn't depend on the machine.
+// `widest` is the most bits in any integer that led to it, and `steps` the longest chain of those.
+pub data Metered { inner: Integer, widest: Int, steps: Int }
+
+pub fn Metered.new(inner: Integer) -> Metered {
+  Metered { inner, widest: inner.magnitude.bit_length(), steps: 0 }
+}
+
+fn Metered.after(self, other: Metered, inner: Integer) -> Metered {
+  widest = max(inner.magnitude.bit_length(), max(@widest, other.widest))
+  Metered { inner, widest, steps: max(@steps, other.steps) + 1 }
+}
+
+pub Metered is Integral {
+  fn from_int(n: Int) -> Metered { Metered.new(int(n)) }
+  fn to_int(self) -> Int? { @inner.to_int() }
+  fn decimal(self) -> Text { @inner.decimal() }
+  fn sign(self) -> Int { @inner.sign() }
+  fn add(self, other: Metered) -> Metered { @after(other, @inner.add(other.inner)) }
+  fn sub(self, other: Metered) -> Metered { @after(other, @inner.sub(other.inner)) }
+  fn mul(self, other: Metered) -> Metered { @after(other, @inner.mul(other.inner)) }
+  fn shl(self, bits: Size) -> Metered { @after(self, @inner.shl(bits)) }
+  fn bit_length(self) -> Size { @inner.magnitude.bit_length() }
+  fn gcd(self, other: Metered) -> Metered { @after(other, @inner.gcd(other.inner)) }
+
+  fn floor_div(self, divisor: Metered) -> Metered {
+    @after(divisor, @inner.floor_div(divisor.inner))
+  }
+}
+
 // A coefficient or a point that's small enough for generated values to coincide often.
 pub type Small = Int where -9 <= it <= 9
 

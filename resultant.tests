@@ -1,5 +1,6 @@
 import big { Integer }
-import ./helpers { Small, poly }
+import random
+import ./helpers { Metered, Small, poly }
 
 type Lower = List<Small> where 1 <= it.size <= 3
 type Leading = Int where 1 <= it <= 12
@@ -69,3 +70,31 @@ test "a power's polynomial is Sylvester's resultant" (a: Lower, s: Leading) {
 }
 
 expect of_root(poly([-2, 5, 7]), 3) == poly([-2, 0, 0, 5, 0, 0, 7])
+
+// The size of the work
+
+type Degree = Int where 1 <= it <= 12
+type Bits = Int where 1 <= it <= 60
+
+// A polynomial whose coefficients have at most this many bits.
+data Operand { degree: Degree, bits: Bits, is_sparse: Bool, seed: u64 }
+
+fn Operand.polynomial(self) -> Polynomial<Metered> {
+  var rng = random.new(@seed)
+  Polynomial.from_ints(List.filled_by(@degree + 1, i => {
+    size = if @is_sparse and 0 < i < @degree { 0 } else { 1 + rng.below((1 << @bits) - 1) }
+    if rng.below(2) == 0 { size } else { -size }
+  }))
+}
+
+// Sylvester's determinant is about as long as one entry from each of its rows put together. This is
+// what a row of the operand's coefficients adds, with some room for carries.
+fn Operand.row_bits(self) -> Int { @bits + @degree + 8 }
+
+test "a resultant needs no integer much longer than a determinant would" (a: Operand, b: Operand) {
+  (p, q) = (a.polynomial(), b.polynomial())
+  determinant_bits = b.degree * a.row_bits() + a.degree * b.row_bits()
+  for eliminated in [of_sum(p, q), of_product(p, q), of_power(p, u64(b.degree))] {
+    for coefficient in eliminated.coefficients { expect coefficient.widest <= 4 * determinant_bits }
+  }
+}
