@@ -119,7 +119,7 @@ fn roots_of_factor<I: Integral>(factor: Polynomial<I>) -> List<Algebraic<I>> {
 }
 
 fn quotient<I: Integral>(numerator: I, denominator: I) -> Algebraic<I> {
-  rational(Polynomial.new([negated(numerator), denominator]).primitive())
+  rational(resultant.of_fraction(numerator, denominator))
 }
 
 // Returns the root of a primitive polynomial of degree 1.

@@ -3,18 +3,35 @@
 // Each is a resultant, up to a constant factor. They're worked out from the sums of their roots'
 // powers (Bostan, Flajolet, Salvy and Schost), which takes about degree^2 multiplications and no
 // determinant of polynomials.
+//
+// Those sums are fractions, which can be far longer than the resultant's coefficients, so they're
+// kept as residues that are just long enough for those. The bounds come from Landau's inequality: a
+// polynomial's norm is at least its leading coefficient times the product of each max(1, |root|).
 
 import ./integral { Integral, dot, negated, power, repeated_product }
-import ./polynomial { Polynomial, stretch }
+import ./polynomial { Polynomial }
+import ./residues { Residues }
+
+// Returns the primitive polynomial whose one root is numerator / denominator.
+pub fn of_fraction<I: Integral>(numerator: I, denominator: I) -> Polynomial<I> {
+  claim result.degree() <= 1
+
+  Polynomial.new([negated(numerator), denominator]).primitive()
+}
 
 // Returns the resultant in y of p(y) and q(x - y), whose roots are each root of p plus each of q.
 pub fn of_sum<I: Integral>(p: Polynomial<I>, q: Polynomial<I>) -> Polynomial<I> {
   claim result.degree() <= p.degree() * q.degree()
 
   degree = p.degree() * q.degree()
-  scale = p.leading().mul(q.leading().floor_div(p.leading().gcd(q.leading())))
-  left = power_sums(p, scale, degree)
-  right = power_sums(q, scale, degree)
+  if degree == 1 {
+    constant = dot(p.coefficients, q.coefficients.reversed())
+    return of_fraction(negated(constant), p.leading().mul(q.leading()))
+  }
+
+  (leading, ring) = prepare_pair(p, q)
+  left = power_sums(monic(p, ring), degree, ring)
+  right = power_sums(monic(q, ring), degree, ring)
 
   // Expand (a + b)^k by the binomial theorem.
   sums = List.filled_by(degree + 1, k => {
@@ -24,10 +41,10 @@ pub fn of_sum<I: Integral>(p: Polynomial<I>, q: Polynomial<I>) -> Polynomial<I> 
       binomial = binomial.mul(I.from_int(k - i)).floor_div(I.from_int(i + 1))
     }
 
-    total
+    ring.reduce(total)
   })
 
-  from_power_sums(sums, scale)
+  from_power_sums(sums, leading, ring)
 }
 
 // Returns the resultant in y of p(y) and y^n * q(x / y), where n is q's degree. Its roots are each
@@ -36,44 +53,71 @@ pub fn of_product<I: Integral>(p: Polynomial<I>, q: Polynomial<I>) -> Polynomial
   claim result.degree() <= p.degree() * q.degree()
 
   degree = p.degree() * q.degree()
-  left = power_sums(p, p.leading(), degree)
-  right = power_sums(q, q.leading(), degree)
-  from_power_sums(
-    List.filled_by(degree + 1, k => left[k].mul(right[k])),
-    p.leading().mul(q.leading()),
-  )
+  if degree == 1 {
+    return of_fraction(p.coefficient(0).mul(q.coefficient(0)), p.leading().mul(q.leading()))
+  }
+
+  (leading, ring) = prepare_pair(p, q)
+  left = power_sums(monic(p, ring), degree, ring)
+  right = power_sums(monic(q, ring), degree, ring)
+  sums = List.filled_by(degree + 1, k => ring.reduce(left[k].mul(right[k])))
+  from_power_sums(sums, leading, ring)
+}
+
+// Returns the leading coefficient of the resultant for a sum or a product, and residues that are
+// long enough for the others. For each pair of roots a and b it has a factor x - (a + b) or x - ab,
+// whose norm is below 4 * max(1, |a|) * max(1, |b|).
+fn prepare_pair<I: Integral>(p: Polynomial<I>, q: Polynomial<I>) -> (I, Residues<I>) {
+  degree = p.degree() * q.degree()
+  leading = power(p.leading(), u64(q.degree())).mul(power(q.leading(), u64(p.degree())))
+  bits = 2 * degree + q.degree() * p.norm().bit_length() + p.degree() * q.norm().bit_length()
+  (leading, Residues.new(leading, degree, bits))
 }
 
 // Returns the resultant in y of p(y) and x - y^exponent, whose roots are the powers of p's.
 pub fn of_power<I: Integral>(p: Polynomial<I>, exponent: u64) -> Polynomial<I> {
   claim result.degree() <= p.degree()
 
-  // At every root of `monic`, a power of y is equal to its remainder, which has a low degree.
-  monic = with_scaled_roots(p, p.leading())
-  one = Polynomial<I>.from_ints([1])
-  y = Polynomial<I>.from_ints([0, 1])
-  step = repeated_product(one, y, exponent, (a, b) => remainder(a.mul(b), monic))
-
-  low_sums = power_sums(p, p.leading(), p.degree() - 1)
-  var sums: List<I> = [low_sums[0]], current = one
-  for _ in 0..p.degree() {
-    current = remainder(current.mul(step), monic)
-    sums.push(dot(current.coefficients, low_sums))
+  // Fractions skip the bound, which for a high power of 1 or -1 would fill the memory.
+  leading = power(p.leading(), exponent)
+  if p.degree() == 1 {
+    return of_fraction(power(negated(p.coefficient(0)), exponent), leading)
   }
 
-  from_power_sums(sums, power(p.leading(), exponent))
+  // Each factor x - root^exponent has a norm of at most 2 * max(1, |root|)^exponent.
+  ring = Residues.new(p.leading(), p.degree(), p.degree() + power(p.norm(), exponent).bit_length())
+
+  // At every root of p, a power of y is equal to its remainder, which has a low degree.
+  divisor = monic(p, ring)
+  one = Polynomial<I>.from_ints([1])
+  y = Polynomial<I>.from_ints([0, 1])
+  step = repeated_product(one, y, exponent, (a, b) => remainder(a.mul(b), divisor, ring))
+
+  low_sums = power_sums(divisor, p.degree() - 1, ring)
+  var sums: List<I> = [low_sums[0]], current = one
+  for _ in 0..p.degree() {
+    current = remainder(current.mul(step), divisor, ring)
+    sums.push(ring.reduce(dot(current.coefficients, low_sums)))
+  }
+
+  from_power_sums(sums, leading, ring)
 }
 
-fn remainder<I: Integral>(dividend: Polynomial<I>, monic: Polynomial<I>) -> Polynomial<I> {
+fn remainder<I: Integral>(
+  dividend: Polynomial<I>,
+  divisor: Polynomial<I>,
+  ring: Residues<I>,
+) -> Polynomial<I> {
   var rest = copy dividend.coefficients
-  while rest.size > monic.degree() and rest.pop() is some(top) {
-    shift = rest.size - monic.degree()
-    for i in 0..monic.degree() {
-      rest[shift + i] = rest[shift + i].sub(top.mul(monic.coefficients[i]))
+  while rest.size > divisor.degree() and rest.pop() is some(last) {
+    top = ring.reduce(last)
+    shift = rest.size - divisor.degree()
+    for i in 0..divisor.degree() {
+      rest[shift + i] = rest[shift + i].sub(top.mul(divisor.coefficients[i]))
     }
   }
 
-  Polynomial.new(rest)
+  Polynomial.new(rest.map(term => ring.reduce(term)))
 }
 
 // Returns p(x^index), whose roots are the roots of p's.
@@ -101,44 +145,38 @@ pub fn of_reciprocal<I: Integral>(p: Polynomial<I>) -> Polynomial<I> {
   Polynomial.new(p.coefficients.reversed()).primitive()
 }
 
-// Returns the monic polynomial whose roots are p's times a multiple of its leading coefficient.
-fn with_scaled_roots<I: Integral>(p: Polynomial<I>, scale: I) -> Polynomial<I> {
-  var terms = copy p.coefficients, factor = I.from_int(1)
-  for i, coefficient in reverse p.coefficients {
-    terms[i] = coefficient.mul(factor).floor_div(p.leading())
-    factor = factor.mul(scale)
-  }
-
-  Polynomial.new(terms)
+// Returns p divided by its leading coefficient.
+fn monic<I: Integral>(p: Polynomial<I>, ring: Residues<I>) -> Polynomial<I> {
+  inverse = ring.reciprocal(p.leading())
+  Polynomial.new(p.coefficients.map(coefficient => ring.reduce(coefficient.mul(inverse))))
 }
 
-// For each k up to `highest`, returns the sum of (scale * root)^k over all of p's complex roots, by
-// Newton's identities. The scale is a multiple of the leading coefficient, which makes them whole.
-fn power_sums<I: Integral>(p: Polynomial<I>, scale: I, highest: Size) -> List<I> {
-  from_top = with_scaled_roots(p, scale).coefficients.reversed()
+// For each k up to `highest`, returns the sum of root^k over all the complex roots of a monic
+// polynomial, by Newton's identities.
+fn power_sums<I: Integral>(p: Polynomial<I>, highest: Size, ring: Residues<I>) -> List<I> {
+  from_top = p.coefficients.reversed()
   var sums: List<I> = [I.from_int(p.degree())]
   for k in 1..=highest {
     var total = if k <= p.degree() { from_top[k].mul(I.from_int(k)) } else { I.from_int(0) }
     for i in 1..min(k, from_top.size) { total = total.add(from_top[i].mul(sums[k - i])) }
-    sums.push(negated(total))
+    sums.push(ring.reduce(negated(total)))
   }
 
   sums
 }
 
-// Undoes `power_sums`, given as many of them as there are roots.
-fn from_power_sums<I: Integral>(sums: [I], scale: I) -> Polynomial<I> {
+// Undoes `power_sums`, given as many of them as there are roots, and a leading coefficient that
+// makes the others whole.
+fn from_power_sums<I: Integral>(sums: [I], leading: I, ring: Residues<I>) -> Polynomial<I> {
   require not sums.is_empty()
   claim result.degree() < sums.size
 
-  var terms: List<I> = [I.from_int(1)]
+  var terms: List<I> = [leading]
   for k in 1..sums.size {
     var total = I.from_int(0)
-    for i in 0..k { total = total.add(terms[i].mul(sums[k - i])) }
-    terms.push(total.floor_div(I.from_int(-k)))
+    for i in 0..k { total = total.sub(terms[i].mul(sums[k - i])) }
+    terms.push(ring.div_count(ring.reduce(total), k))
   }
 
-  terms.reverse()
-  stretch(edit terms, scale)
-  Polynomial.new(terms).primitive()
+  Polynomial.new(terms.reversed()).primitive()
 }

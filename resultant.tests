@@ -1,6 +1,6 @@
 import big { Integer }
 import random
-import ./helpers { Metered, Small, poly }
+import ./helpers { Metered, Small, int, poly, product }
 
 type Lower = List<Small> where 1 <= it.size <= 3
 type Leading = Int where 1 <= it <= 12
@@ -70,6 +70,43 @@ test "a power's polynomial is Sylvester's resultant" (a: Lower, s: Leading) {
 }
 
 expect of_root(poly([-2, 5, 7]), 3) == poly([-2, 0, 0, 5, 0, 0, 7])
+
+// Polynomials whose roots are known
+
+// A root, as a numerator and a denominator.
+type Ratio = (Int, Denominator)
+type Denominator = Int where it >= 1
+type Ratios = List<Ratio> where 1 <= it.size <= 5
+
+fn expect_roots_combine(left: [Ratio], right: [Ratio]) {
+  p = product(left.map(((n, d)) => line(int(n), int(d))))
+  q = product(right.map(((n, d)) => line(int(n), int(d))))
+  var sums = poly([1]), products = poly([1])
+  for (a, b) in left {
+    for (c, d) in right {
+      sums = sums.mul(line(int(a).mul_int(d).add(int(c).mul_int(b)), int(b).mul_int(d)))
+      products = products.mul(line(int(a).mul_int(c), int(b).mul_int(d)))
+    }
+  }
+
+  cubes = product(left.map(((n, d)) => line(int(n).pow(3), int(d).pow(3))))
+  expect of_sum(p, q) == sums.primitive()
+  expect of_product(p, q) == products.primitive()
+  expect of_power(p, 3) == cubes.primitive()
+}
+
+fn line(numerator: Integer, denominator: Integer) -> Polynomial<Integer> {
+  Polynomial.new([numerator.neg(), denominator])
+}
+
+test "a resultant's roots are those of its operands, combined" (left: Ratios, right: Ratios) {
+  expect_roots_combine(left, right)
+}
+
+test "a resultant is right when its degree or a denominator rules out the first primes" {
+  expect_roots_combine([(1, 257 * 263), (-2, 271)], [(3, 269), (5, 1)])
+  expect_roots_combine(List.filled(17, (2, 3)), List.filled(16, (-1, 5)))
+}
 
 // The size of the work
 

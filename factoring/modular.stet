@@ -86,8 +86,22 @@ pub fn Modular.inverse(self, p: Polynomial<I>, divisor: Polynomial<I>) -> Polyno
   common_weight
 }
 
-// By Fermat's little theorem, n^(prime - 2) is 1 / n.
-fn Modular.reciprocal(self, n: I) -> I {
+// By Fermat's little theorem, n^(prime - 2) is 1 / n. The modulus has to be prime.
+pub fn Modular.reciprocal(self, n: I) -> I {
   prime = @modulus.to_int() else panic("a prime modulus is small")
   repeated_product(I.from_int(1), n, u64(prime - 2), (a, b) => a.mul(b).floor_mod(@modulus))
+}
+
+pub fn next_prime(after: Int) -> Int {
+  var candidate = after + 1
+  while not is_prime(candidate) { candidate += 1 }
+  candidate
+}
+
+fn is_prime(n: Int) -> Bool {
+  for divisor in 2..=n.isqrt() {
+    if n % divisor == 0 { return false }
+  }
+
+  true
 }

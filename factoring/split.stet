@@ -3,7 +3,7 @@
 import random
 import ../integral { Integral }
 import ../polynomial { Polynomial }
-import ./modular { Modular }
+import ./modular { Modular, next_prime }
 
 // The factors are monic, all different, and can't be factored further modulo the prime.
 pub data Splitting<I: Integral> { prime: Int, factors: List<Polynomial<I>> }
@@ -25,20 +25,6 @@ pub fn split<I: Integral>(polynomial: Polynomial<I>) -> Splitting<I> {
     prime: best.prime,
     factors: factors.map(factor => Polynomial<I>.from_ints(factor.coefficients.map(c => c.value))),
   }
-}
-
-fn next_prime(after: Int) -> Int {
-  var candidate = after + 1
-  while not is_prime(candidate) { candidate += 1 }
-  candidate
-}
-
-fn is_prime(n: Int) -> Bool {
-  for divisor in 2..=n.isqrt() {
-    if n % divisor == 0 { return false }
-  }
-
-  true
 }
 
 data Attempt { prime: Int, groups: List<Group> }

@@ -1,0 +1,42 @@
+// Arithmetic on fractions that never lets them grow. Each is held as the integer nearest to 0 that
+// it's equal to modulo a power of a prime.
+
+import ./factoring/modular { Modular, next_prime }
+import ./integral { Integral, centered_mod, power }
+
+pub type Residues<I: Integral> { prime: I, modulus: I }
+
+// Returns residues that can be divided by any factor of `denominator`, and by each count up to
+// `highest_count`. An integer whose magnitude is at most 2^bits is its own residue.
+pub fn Residues.new(denominator: I, highest_count: Int, bits: Size) -> Residues<I> {
+  var prime = next_prime(max(highest_count, 1 << prime_bits))
+  while denominator.floor_mod(I.from_int(prime)).sign() == 0 { prime = next_prime(prime) }
+  modulus = power(I.from_int(prime), u64(bits / prime_bits + 1))
+  Residues { prime: I.from_int(prime), modulus }
+}
+
+// The prime is above 2^prime_bits, so each factor of the modulus adds at least this many bits.
+const prime_bits = 8
+
+pub fn Residues.reduce(self, take n: I) -> I {
+  if n.bit_length() + 1 < @modulus.bit_length() { return n }
+  centered_mod(n, @modulus)
+}
+
+// Returns 1 / n by Newton's method, in which each step doubles the digits that are right.
+pub fn Residues.reciprocal(self, n: I) -> I {
+  var inverse = Modular { modulus: @prime }.reciprocal(n), reached = copy @prime
+  while reached.compare(@modulus) < 0 {
+    reached = reached.mul(reached)
+    inverse = centered_mod(inverse.mul(I.from_int(2).sub(n.mul(inverse))), reached)
+  }
+
+  @reduce(inverse)
+}
+
+// Returns n / count, by adding the modulus until that's whole.
+pub fn Residues.div_count(self, take n: I, count: Int) -> I {
+  var whole = n
+  while whole.floor_mod(I.from_int(count)).sign() != 0 { whole = whole.add(@modulus) }
+  @reduce(whole.floor_div(I.from_int(count)))
+}
