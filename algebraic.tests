@@ -122,6 +122,11 @@ test "two roots of one polynomial are in the right order when they share 9,000 b
   expect above.sub(third, limit) == tiny and below.sub(third, limit) == tiny.neg()
 }
 
+test "a number far from zero is found again from its coefficients" {
+  far = whole(2).root(3, limit).add(whole(10).pow(10_000), limit)
+  expect Real.roots_big(far.coefficients(), limit) == [far]
+}
+
 test "a constant has no roots, unless it's zero" {
   expect Real.roots([5], 1).is_empty() and Real.roots([1, 0, 1], 2).is_empty()
   expect Real.roots([], 1) fails Undefined.zero_polynomial
