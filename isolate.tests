@@ -1,5 +1,6 @@
 import big { Integer }
-import ./helpers { Small, Terms, int, irreducible, poly }
+import ./helpers { Metered, Small, Terms, int, irreducible, poly }
+import ./resultant { of_fraction, of_product, of_sum }
 import ./sturm { count_all_roots, count_roots }
 
 fn between(low: Int, high: Int, bits: Size = 0) -> Interval<Integer> {
@@ -49,4 +50,31 @@ test "roots that are huge, tiny or very close are isolated" {
 
   // Mignotte's x^9 - 2(1000x - 1)^2 has two roots that are about 10^-16 apart.
   expect_all_isolated(poly([-2, 4000, -2_000_000, 0, 0, 0, 0, 0, 0, 1]))
+}
+
+type MiddleTerms = List<Small> where 1 <= it.size <= 3
+
+// The roots of an irreducible polynomial, shrunk and moved to around sixths / 6. Some of those
+// points are cuts between halves, and some aren't.
+data Cluster { constant: Small, terms: MiddleTerms, sixths: Small, is_far: Bool }
+
+fn Cluster.shape(self) -> Polynomial<Integer> { irreducible(@constant, @terms, 0) }
+
+// The roots share about this many bits, which are before the point if the cluster is far.
+fn Cluster.polynomial(self, bits: Size) -> Polynomial<Integer> {
+  scale = int(1).shl(bits)
+  far = of_sum(@shape(), of_fraction(scale.mul_int(@sixths), int(6)))
+  if @is_far { far } else { of_product(far, of_fraction(int(1), scale)) }
+}
+
+test "close roots are told apart in fewer steps than they share bits" (cluster: Cluster) {
+  shared_bits = 3_000
+  p = cluster.polynomial(shared_bits)
+  intervals = isolate_roots(Polynomial.new(p.coefficients.map(c => Metered.new(c))))
+  expect intervals.size == count_all_roots(cluster.shape().coefficients)
+  for interval in intervals { expect interval.low.steps < shared_bits }
+}
+
+test "each root of a cluster gets its own interval" (cluster: Cluster, shared_bits: u8) {
+  expect_all_isolated(cluster.polynomial(shared_bits))
 }
