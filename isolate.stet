@@ -1,7 +1,7 @@
 // Finds intervals that each hold one root of a polynomial, by Descartes' rule of signs.
 
 import big
-import ./integral { Integral, exact_values, negated, power_of_two, sign_of }
+import ./integral { Integral, exact_values, magnitude, nearest_div, negated, power_of_two, sign_of }
 import ./interval { Interval }
 import ./polynomial { Polynomial, stretch }
 import ./proofs/descartes { changes_sign_once, crosses_once, has_nonzero_ends, never_returns_to }
@@ -112,21 +112,62 @@ fn sign_changes<I: Integral>(terms: [I]) -> Size {
 // repeated root, or a rational one, which could fall on a cut.
 pub fn isolate_roots<I: Integral>(polynomial: Polynomial<I>) -> List<Interval<I>> {
   bound = root_bound(polynomial)
+  whole = Interval { low: negated(bound), high: bound, bits: 0 }
   var found = List<Interval<I>>()
-  var waiting: List<Interval<I>> = [Interval { low: negated(bound), high: bound, bits: 0 }]
-  while waiting.pop() is some(interval) {
-    match most_roots(polynomial, interval) {
+  var waiting: List<(Interval<I>, Size)> = [(whole, most_roots(polynomial, whole))]
+  while waiting.pop() is some((interval, count)) {
+    match count {
       0 => {}
       1 => found.push(interval)
       else => {
         (lower, upper) = interval.halves()
-        waiting.push(upper)
-        waiting.push(lower)
+        for half in [upper, lower] {
+          kept = most_roots(polynomial, half)
+          waiting.push((if kept == count { close_in(polynomial, half, count) } else { half }, kept))
+        }
       }
     }
   }
 
   found
+}
+
+// Returns a part of an interval that keeps its whole `count` from `most_roots`. The counts of
+// separate parts never add up to more than that, so the rest has no root. Where roots are close
+// together, each step doubles the digits that are known (Sagraloff), and halving would add one bit.
+fn close_in<I: Integral>(
+  polynomial: Polynomial<I>,
+  start: Interval<I>,
+  count: Size,
+) -> Interval<I> {
+  var interval = copy start, leap = 4
+  loop {
+    // Newton's method is misled if an end runs through the roots, so the ends are tried too.
+    var cuts: List<I> = [I.from_int(0), power_of_two(leap)]
+    if newton_cut(polynomial, interval, count, leap) is some(cut) { cuts.insert(0, cut) }
+
+    guesses = cuts.map(cut => interval.around_cut(cut, leap))
+    interval =
+      guesses.first_where(guess => most_roots(polynomial, guess) == count) else return interval
+    leap *= 2
+  }
+}
+
+// Cuts the interval into 2^leap cells, and returns the cut where Newton's method expects a root
+// that's repeated `count` times, or none if that isn't between the ends.
+fn newton_cut<I: Integral>(
+  polynomial: Polynomial<I>,
+  interval: Interval<I>,
+  count: Size,
+  leap: Size,
+) -> I? {
+  value = polynomial.scaled_value(interval.low, interval.denominator())
+  slope = polynomial.derivative().scaled_value(interval.low, interval.denominator())
+  if value.sign() * slope.sign() >= 0 { return none }
+
+  rise = magnitude(slope).mul(interval.high.sub(interval.low))
+  cut = nearest_div(magnitude(value).mul(I.from_int(count)).shl(leap), rise)
+  if cut.sign() > 0 and cut.compare(power_of_two(leap)) < 0 { cut } else { none }
 }
 
 // Returns a number above every root's magnitude. Fujiwara showed that twice the largest of

@@ -1,7 +1,7 @@
 // Closes in on a root by Abbott's quadratic interval refinement. Once it's near, each step doubles
 // the digits that are known, where halving the interval would add one bit.
 
-import ./integral { Integral, magnitude, nearest_div, plus, power_of_two }
+import ./integral { Integral, magnitude, nearest_div }
 import ./interval { Interval }
 import ./polynomial { Polynomial }
 
@@ -46,14 +46,5 @@ fn Bracket.has_root(self) -> Bool { @at_low.sign() != @at_high.sign() }
 fn Bracket.secant_guess(self, leap: Size) -> Interval<I> {
   drop = @at_low.sub(@at_high)
   cut = nearest_div(magnitude(@at_low).shl(leap), magnitude(drop))
-  first = if cut.sign() == 0 { cut } else { plus(cut, -1) }
-  last = if cut.compare(power_of_two(leap)) == 0 { cut } else { plus(cut, 1) }
-
-  origin = @interval.low.shl(leap)
-  cell = @interval.high.sub(@interval.low)
-  Interval {
-    low: origin.add(first.mul(cell)),
-    high: origin.add(last.mul(cell)),
-    bits: @interval.bits + leap,
-  }
+  @interval.around_cut(cut, leap)
 }
