@@ -67,8 +67,8 @@ The proofs are for `Real`, and for calls that end without a panic. One other int
 - Two numbers are `==` only if they're the same number, so closeness never counts. The same number with the same polynomial is always `==`, whatever its intervals.
 - `floor`, `ceil` and `round` give the right integer in every rounding mode, and `digits` prints the rightly rounded number of units of its last place. Writing that integer out with a point is only tested.
 - `add`, `sub`, `mul`, `div`, `sqrt`, `root`, `roots` and `roots_big` are refused for their degree exactly when the table above says, and never return a number whose degree is above the limit.
-- A call that's refused for its degree hasn't begun to build its resultant, or to factor anything.
-- `div`, `reciprocal`, `pow`, `sqrt`, `root`, `roots` and `roots_big` fail with `Undefined` exactly when they have no answer, unless they're refused for their degree.
+- A call that's refused for its degree hasn't begun to build its resultant, or to factor anything. A refused `add`, `sub`, `mul`, `div`, `sqrt` or `root` hasn't added, subtracted, multiplied or divided any big integers.
+- `from_fraction`, `from_fraction_big`, `div`, `reciprocal`, `pow`, `sqrt`, `root`, `roots` and `roots_big` fail with `Undefined` exactly when they have no answer, unless they're refused for their degree.
 - `pow`, `neg` and `reciprocal` never raise a degree.
 - If `add`, `mul`, `neg` or `reciprocal` returns a number whose degree is above 1, its interval has the true result. `sub` and `div` do the same for the sum with `other.neg()` and the product with `other.reciprocal()`. That the true result is a root of the polynomial is only tested.
 

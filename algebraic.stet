@@ -71,10 +71,14 @@ pub fn Algebraic.from_int(n: Int) -> Algebraic<I> { Algebraic.from_big(I.from_in
 pub fn Algebraic.from_big(n: I) -> Algebraic<I> { quotient(n, I.from_int(1)) }
 
 pub fn Algebraic.from_fraction(numerator: Int, denominator: Int) -> Algebraic<I> fails Undefined {
+  claim if I.is_proved { fails == (denominator == 0) }
+
   Algebraic.from_fraction_big(I.from_int(numerator), I.from_int(denominator))
 }
 
 pub fn Algebraic.from_fraction_big(numerator: I, denominator: I) -> Algebraic<I> fails Undefined {
+  claim fails == (denominator.sign() == 0)
+
   if denominator.sign() == 0 { fail Undefined.division_by_zero }
   quotient(numerator, denominator)
 }

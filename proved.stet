@@ -6,6 +6,7 @@ import ./algebraic { DegreeLimit, DegreeTooHigh, Real, RootIndex }
 import ./factoring/factor { irreducible_factors }
 import ./integral { Integral }
 import ./interval { Interval }
+import ./polynomial { Polynomial }
 import ./proofs/descartes { Fraction }
 import ./resultant
 import ./rounding { rounds_up }
@@ -16,15 +17,8 @@ pub proof fn claims_apply_to_big_integers(n: Integer) {
 }
 
 // Every call that takes a degree limit.
-pub type Call =
-  | add(Real)
-  | sub(Real)
-  | mul(Real)
-  | div(Real)
-  | sqrt
-  | root(RootIndex)
-  | roots(List<Int>)
-  | roots_big(List<Integer>)
+pub type Call = on_number(Operation) | roots(List<Int>) | roots_big(List<Integer>)
+pub type Operation = add(Real) | sub(Real) | mul(Real) | div(Real) | sqrt | root(RootIndex)
 
 // A call that's refused for its degree hasn't begun to build its polynomial, or to factor one.
 pub fn refusal_comes_first(x: Real, call: Call, max_degree: DegreeLimit) {
@@ -35,17 +29,33 @@ pub fn refusal_comes_first(x: Real, call: Call, max_degree: DegreeLimit) {
       and resultant.of_negation never called
       and resultant.of_reciprocal never called
       and irreducible_factors never called
+      and Polynomial.square_free never called
+      and Polynomial.primitive never called
   }
 
   match call {
+    :on_number(operation) => refusal_does_no_arithmetic(x, operation, max_degree)
+    :roots(coefficients) => _ = Real.roots(coefficients, max_degree)
+    :roots_big(coefficients) => _ = Real.roots_big(coefficients, max_degree)
+  }
+}
+
+// An operation on a number that's refused for its degree hasn't done any arithmetic at all.
+pub fn refusal_does_no_arithmetic(x: Real, operation: Operation, max_degree: DegreeLimit) {
+  claim if fails DegreeTooHigh(_) {
+    Integer.add never called
+      and Integer.sub never called
+      and Integer.mul never called
+      and Integer.div_rem_floor never called
+  }
+
+  match operation {
     :add(y) => _ = x.add(y, max_degree)
     :sub(y) => _ = x.sub(y, max_degree)
     :mul(y) => _ = x.mul(y, max_degree)
     :div(y) => _ = x.div(y, max_degree)
     :sqrt => _ = x.sqrt(max_degree)
     :root(index) => _ = x.root(index, max_degree)
-    :roots(coefficients) => _ = Real.roots(coefficients, max_degree)
-    :roots_big(coefficients) => _ = Real.roots_big(coefficients, max_degree)
   }
 }
 
