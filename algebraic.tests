@@ -7,6 +7,7 @@ const limit = 64
 // Checks the first rule by Sturm's theorem, from what a user can see of the number.
 fn expect_one_root(x: Real) {
   (low, high) = x.bounds()
+  expect low.compare(x) == -1 and x.compare(high) == -1
   (a, b) = low.to_fraction() else panic("a bound is a fraction")
   (c, d) = high.to_fraction() else panic("a bound is a fraction")
   expect sign_at(x.coefficients(), a, b) != 0

@@ -39,5 +39,14 @@ test "the square-free part keeps each root once" (roots: Roots, scale: Int) {
   expect repeated.square_free() == once.primitive()
 }
 
+test "a repeated root is removed when it's next to a power of two" {
+  // At that power x - root is 1 or -1, so a gcd that's taken there would miss it.
+  line = Polynomial.new([int(-1).shl(each(1..70)).add_int(each(-1, 1)), int(1)])
+  expect line.mul(line).square_free() == line
+}
+
 // The values of these two at 2^10, the first base that's tried, have the common factor 1025.
 expect gcd(poly([1, 1]), poly([1026, 1])) == poly([1])
+
+// There the second of these is 1056, which divides the value of the first.
+expect gcd(poly([0, 0, -1, 1]), poly([32, 1])) == poly([1])
