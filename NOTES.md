@@ -2,7 +2,9 @@
 
 ## Open questions about the spec
 - **Which degree does the limit apply to?** A result's own degree isn't known until the work is done, and the spec wants a refusal before it begins. So the limit applies to the polynomial that the operation has to build. √2 × √2 is refused under a limit of 3, since it builds one of degree 4, though the answer is 2.
-- **May the integer type have a fixed width?** The spec only says that users bring one. Even small examples need integers of over 64 bits along the way, so the type should have no bound. One that has a bound must panic when it overflows.
+- **May the integer type have a fixed width?** The spec only says that users bring one. Even √2 + √3 overflows an i128 along the way, so the type should have no bound. One that has a bound must panic when it overflows. The alternative is to work in big.Integer, and use the caller's type only for what goes in and out.
+- **Should the size of a number be limited too?** The spec only limits degrees, so `pow` and `digits` take no limit, and 2 to the power of the largest Int runs until memory is gone. The alternative is a second limit, on bits.
+- **Do "ordinary numbers" have to work with `<`, and as keys of a Map or a Set?** Neither compiles today. Callers use `compare`, and `sort_with` to sort.
 
 ## Rules that must always hold
 1. A number's interval contains exactly one root of its polynomial.

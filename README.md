@@ -52,7 +52,7 @@ Degrees multiply, and the time grows with them. So each call that could raise a 
 
 Each result is then reduced to its minimal polynomial, so degrees fall again when terms cancel. To square a number, use `pow(2)`, which never raises its degree.
 
-As a guide, adding two square roots takes about 50 µs, a sum of seven takes 0.3 s (degree 128), the 1000th root of 2 takes 10 s or more, and a million digits of √2 take 0.6 s. The limit doesn't bound the size of coefficients, so if an exponent, a count of places or an integer comes from outside, limit that yourself.
+As a guide, adding two square roots takes about 50 µs, a sum of seven takes 0.3 s (degree 128), the 1000th root of 2 takes about 10 s, as does an equation of degree 128 with two roots that share nearly 600 places, and a million digits of √2 take 0.6 s. The limit doesn't bound the size of coefficients, so if an exponent, a count of places or an integer comes from outside, limit that yourself.
 
 ## Your own integer type
 `Real` is `Algebraic<big.Integer>`. For another type, give it a line for `Integral`, and use `Algebraic<YourType>`. The line needs `from_int`, `to_int`, `decimal`, `sign`, `add`, `sub`, `mul` and `floor_div`. integral.stet describes them, along with five more that you can supply for speed, and its line for `big.Integer` is an example. Leave out `is_proved` and `exact_value`, which are only for proofs. Import the trait with `import local/algebraic/integral { Integral }`.
@@ -78,9 +78,9 @@ The proofs are for `Real`, and for calls that end without a panic. One other int
 **Only tested:**
 - Factoring, and so that each polynomial is irreducible, and that the same number always gets the same one. If it didn't, `==` would be false for equal numbers and `compare` would never end. The tests use polynomials whose factors are known, up to degree 262, and give the lattice the worst errors that it has to allow.
 - That arithmetic has the right polynomial, which takes resultants and the choice among their factors, and that a result which is a fraction is right.
-- That `pow`, `sqrt` and `root` give the right number.
+- That `abs`, `pow`, `sqrt` and `root` give the right number.
 - That `from_int`, `from_fraction` and their `_big` forms make the number that they're given, and that `roots` finds each root once and in order.
-- `coefficients`, `bounds`, `to_fraction` and how a number prints.
+- `coefficients`, `bounds`, `to_fraction`, how a number prints, and which degree or reason a failure gives.
 - That every call ends, and doesn't panic.
 
 The tests compare with Sturm's theorem, Sylvester's determinant, integer square roots, known identities and digits from Python.
