@@ -11,6 +11,7 @@ import ./narrow { narrow }
 import ./polynomial { Polynomial }
 import ./proofs/descartes { Fraction }
 import ./proofs/root { Root, floor_gives_rounding, floors_give_order, same_if_inside }
+import ./reduced { Reduced }
 import ./resultant
 import ./rounding { rounds_up, with_point }
 
@@ -356,6 +357,33 @@ fn Algebraic.enclosure(self, bits: Size) -> Interval<I> {
 
   low = @floor_times(power_of_two(bits))
   Interval { high: plus(low, 1), low, bits }
+}
+
+// Putting them into polynomials
+//
+// Each list of coefficients starts with the constant term. No result has a higher degree than the
+// number, so there's no limit.
+
+// Returns -1, 0 or 1, as the polynomial is negative, 0 or positive at this number.
+pub fn Algebraic.sign_of(self, coefficients: [Int]) -> Int {
+  @sign_of_big(coefficients.map(n => I.from_int(n)))
+}
+
+pub fn Algebraic.sign_of_big(self, coefficients: [I]) -> Int {
+  value = @reduce(coefficients)
+  if value.is_zero() { return 0 }
+
+  var bits = first_precision
+  loop {
+    interval = @enclosure(bits).image(value.remainder)
+    if interval.low.sign() > 0 { return 1 }
+    if interval.high.sign() < 0 { return -1 }
+    bits *= 2
+  }
+}
+
+fn Algebraic.reduce(self, coefficients: [I]) -> Reduced<I> {
+  Reduced.new(Polynomial.new(copy coefficients), @polynomial)
 }
 
 // Comparing them

@@ -447,3 +447,41 @@ fn with_basic(x: Real) -> Algebraic<Basic> {
   position = Real.roots_big(x.coefficients(), limit).find(x) else panic("it's one of its roots")
   Algebraic<Basic>.roots_big(x.coefficients().map(inner => Basic { inner }), limit)[position]
 }
+
+// Polynomials at a number
+
+// The real root of x^9 - x - 1.
+fn ninth_degree() -> Real { Real.roots([-1, -1, 0, 0, 0, 0, 0, 0, 0, 1], limit)[0] }
+
+fn step_by_step(x: Real, coefficients: [Int]) -> Real {
+  var total = whole(0)
+  for coefficient in reverse coefficients {
+    total = total.mul(x, limit).add(whole(coefficient), limit)
+  }
+
+  total
+}
+
+test "a polynomial's sign is 0 at its root, and right just beside one" {
+  expect ninth_degree().sign_of([-1, -1, 0, 0, 0, 0, 0, 0, 0, 1]) == 0
+  expect ninth_degree().sign_of([]) == 0 and ninth_degree().sign_of([0, 0]) == 0
+  expect root_of(2).sign_of([-665_857, 470_832]) == -1
+  expect root_of(2).sign_of([-275_807, 195_025]) == 1
+}
+
+test "a polynomial's sign is that of the value reached step by step" (a: Sample, terms: Terms) {
+  x = a.number()
+  expect x.sign_of(terms) == step_by_step(x, terms).sign()
+  expect x.sign_of_big(poly(terms).mul(x.polynomial).coefficients) == 0
+}
+
+test "a tiny value never counts as 0" {
+  // At √2, (1 - x)^792 is below 10^-300.
+  var p = poly([1])
+  for exponent in 1..=792 {
+    p = p.mul(poly([1, -1]))
+    if exponent % 99 == 0 {
+      expect root_of(2).sign_of_big(p.coefficients) == (-1).pow(exponent)
+    }
+  }
+}

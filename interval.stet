@@ -2,6 +2,7 @@
 
 import big
 import ./integral { Integral, ceil_div, negated, plus, power_of_two, repeated_product }
+import ./polynomial { Polynomial }
 import ./proofs/descartes { Fraction }
 import ./proofs/span { Span, corners_bound_products, ends_bound_reciprocals }
 
@@ -97,6 +98,17 @@ fn in_order<I: Integral>(take a: I, take b: I) -> (I, I) {
 pub fn Interval.pow(self, exponent: u64) -> Interval<I> {
   one = Interval { low: @denominator(), high: @denominator(), bits: @bits }
   repeated_product(one, self, exponent, (a, b) => a.mul(b))
+}
+
+// Returns an interval that has the polynomial's value at every number in this one.
+pub fn Interval.image(self, polynomial: Polynomial<I>) -> Interval<I> {
+  var value = Interval { low: I.from_int(0), high: I.from_int(0), bits: @bits }
+  for coefficient in reverse polynomial.coefficients {
+    term = coefficient.shl(@bits)
+    value = value.mul(self).add(Interval { low: term, high: term, bits: @bits })
+  }
+
+  value
 }
 
 // Returns none if the interval has 0 in it.

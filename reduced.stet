@@ -1,0 +1,33 @@
+// A polynomial that's about to be given a number. At a root of the number's minimal polynomial, it
+// has the same value as its remainder, which is short however long the polynomial is.
+
+import ./integral { Integral }
+import ./polynomial { Polynomial }
+
+// At each root of the minimal polynomial, `written` is equal to remainder / denominator. The
+// denominator is positive.
+pub type Reduced<I: Integral> {
+  pub readonly written: Polynomial<I>,
+  pub readonly remainder: Polynomial<I>,
+  pub readonly denominator: I,
+}
+
+// Works by Horner's rule, and takes away a multiple of `minimal` whenever its degree is reached.
+pub fn Reduced.new(take written: Polynomial<I>, minimal: Polynomial<I>) -> Reduced<I> {
+  var remainder = Polynomial<I>.new([]), denominator = I.from_int(1)
+  for coefficient in reverse written.coefficients {
+    remainder = Polynomial.new([coefficient.mul(denominator)].list() + remainder.coefficients)
+    if remainder.degree() < minimal.degree() { continue }
+
+    common = remainder.leading().gcd(minimal.leading())
+    scale = minimal.leading().floor_div(common)
+    remainder = remainder.times(scale).sub(minimal.times(remainder.leading().floor_div(common)))
+    denominator = denominator.mul(scale)
+  }
+
+  Reduced { written, remainder, denominator }
+}
+
+// No polynomial of a lower degree than the minimal one is 0 at the number, unless it's 0
+// everywhere.
+pub fn Reduced.is_zero(self) -> Bool { @remainder.is_zero() }
