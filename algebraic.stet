@@ -364,6 +364,26 @@ fn Algebraic.enclosure(self, bits: Size) -> Interval<I> {
 // Each list of coefficients starts with the constant term. No result has a higher degree than the
 // number, so there's no limit.
 
+// Returns the polynomial's value at this number.
+pub fn Algebraic.value_of(self, coefficients: [Int]) -> Algebraic<I> {
+  claim result.degree() <= @degree()
+
+  @value_of_big(coefficients.map(n => I.from_int(n)))
+}
+
+pub fn Algebraic.value_of_big(self, coefficients: [I]) -> Algebraic<I> {
+  claim result.degree() <= @degree()
+
+  value = @reduce(coefficients)
+  if value.remainder.degree() <= 0 {
+    return quotient(value.remainder.coefficient(0), value.denominator)
+  }
+
+  // The resultant is a power of the result's minimal polynomial.
+  minimal = resultant.of_value(@polynomial, value).square_free()
+  single_out([minimal], bits => value.enclosure(@enclosure(bits)))
+}
+
 // Returns -1, 0 or 1, as the polynomial is negative, 0 or positive at this number.
 pub fn Algebraic.sign_of(self, coefficients: [Int]) -> Int {
   @sign_of_big(coefficients.map(n => I.from_int(n)))

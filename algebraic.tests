@@ -469,19 +469,54 @@ test "a polynomial's sign is 0 at its root, and right just beside one" {
   expect root_of(2).sign_of([-275_807, 195_025]) == 1
 }
 
-test "a polynomial's sign is that of the value reached step by step" (a: Sample, terms: Terms) {
+test "a polynomial's value needs no limit, and never has a higher degree" {
+  a = ninth_degree()
+  value = a.value_of([0, 1, 1])
+  expect value.digits(20) == "2.26244768314232819499"
+  expect value.coefficients() == [-1, -9, -35, -50, -25, -2, 0, 0, 0, 1].map(int)
+
+  one = a.value_of([0, -1, 0, 0, 0, 0, 0, 0, 0, 1])
+  expect one == whole(1) and one.degree() == 1
+
+  hundredth = a.value_of(List.filled(100, 0) + [1])
+  expect hundredth.digits(20) == "3513.86808610376354879013" and hundredth == a.pow(100)
+  expect a.value_of([]) == whole(0) and a.value_of([0, 0, 0]) == whole(0)
+}
+
+test "a value's degree can fall part of the way" {
+  // At √2 + √3, x^3 - 9x is 2√2.
+  expect root_of(2).add(root_of(3), limit).value_of([0, -9, 0, 1]) == root_of(8)
+}
+
+test "a value is singled out when its neighbor is very close" {
+  tiny = root_of(2).div(Real.from_big(int(1).shl(each(40, 5_000))), limit)
+  x = Real.from_fraction(5, 3).add(if each(true, false) { tiny } else { tiny.neg() }, limit)
+  expect x.value_of([1, -7, 0, 2]) == step_by_step(x, [1, -7, 0, 2])
+}
+
+test "a polynomial's value and sign are those reached step by step" (a: Sample, terms: Terms) {
   x = a.number()
-  expect x.sign_of(terms) == step_by_step(x, terms).sign()
+  (value, expected) = (x.value_of(terms), step_by_step(x, terms))
+  expect value == expected and "{value}" == "{expected}"
+  expect_one_root(value)
+  expect x.sign_of(terms) == expected.sign()
   expect x.sign_of_big(poly(terms).mul(x.polynomial).coefficients) == 0
 }
+
+test "a value is right for coefficients of any size" (a: Sample, terms: WideTerms) {
+  x = a.number()
+  expect x.value_of(terms) == step_by_step(x, terms)
+}
+
+type WideTerms = List<Int> where it.size <= 10
 
 test "a tiny value never counts as 0" {
   // At √2, (1 - x)^792 is below 10^-300.
   var p = poly([1])
   for exponent in 1..=792 {
     p = p.mul(poly([1, -1]))
-    if exponent % 99 == 0 {
-      expect root_of(2).sign_of_big(p.coefficients) == (-1).pow(exponent)
-    }
+    if exponent % 99 != 0 { continue }
+    expect root_of(2).sign_of_big(p.coefficients) == (-1).pow(exponent)
+    expect root_of(2).value_of_big(p.coefficients) == whole(1).sub(root_of(2), limit).pow(exponent)
   }
 }

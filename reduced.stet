@@ -1,7 +1,8 @@
 // A polynomial that's about to be given a number. At a root of the number's minimal polynomial, it
 // has the same value as its remainder, which is short however long the polynomial is.
 
-import ./integral { Integral }
+import ./integral { Integral, ceil_div }
+import ./interval { Interval }
 import ./polynomial { Polynomial }
 
 // At each root of the minimal polynomial, `written` is equal to remainder / denominator. The
@@ -31,3 +32,13 @@ pub fn Reduced.new(take written: Polynomial<I>, minimal: Polynomial<I>) -> Reduc
 // No polynomial of a lower degree than the minimal one is 0 at the number, unless it's 0
 // everywhere.
 pub fn Reduced.is_zero(self) -> Bool { @remainder.is_zero() }
+
+// Returns an interval around the value, given one around the number.
+pub fn Reduced.enclosure(self, number: Interval<I>) -> Interval<I> {
+  scaled = number.image(@remainder)
+  Interval {
+    low: scaled.low.floor_div(@denominator),
+    high: ceil_div(scaled.high, @denominator),
+    bits: scaled.bits,
+  }
+}

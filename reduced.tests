@@ -18,3 +18,10 @@ test "a denominator grows only when it has to" {
   minimal = poly([-21].list() + List.filled(9, 0) + [20])
   expect Reduced.new(poly(List.filled(31, 1)), minimal).denominator == int(20 * 20 * 20)
 }
+
+test "an enclosure is rounded outward" {
+  // Where 3x^2 is 2, x^3 is 2x / 3.
+  cube = Reduced.new(poly([0, 0, 0, 1]), poly([-2, 0, 3]))
+  around = cube.enclosure(Interval { low: int(13), high: int(14), bits: 4 })
+  expect around == Interval { low: int(8), high: int(10), bits: 4 }
+}

@@ -10,6 +10,7 @@
 
 import ./integral { Integral, dot, negated, power, repeated_product }
 import ./polynomial { Polynomial }
+import ./reduced { Reduced }
 import ./residues { Residues }
 
 // Returns the primitive polynomial whose one root is numerator / denominator.
@@ -92,15 +93,37 @@ pub fn of_power<I: Integral>(p: Polynomial<I>, exponent: u64) -> Polynomial<I> {
   one = Polynomial<I>.from_ints([1])
   y = Polynomial<I>.from_ints([0, 1])
   step = repeated_product(one, y, exponent, (a, b) => remainder(a.mul(b), divisor, ring))
+  from_power_sums(value_power_sums(step, divisor, ring), leading, ring)
+}
 
-  low_sums = power_sums(divisor, p.degree() - 1, ring)
-  var sums: List<I> = [low_sums[0]], current = one
-  for _ in 0..p.degree() {
-    current = remainder(current.mul(step), divisor, ring)
+// Returns the resultant in y of p(y) and x - q(y), whose roots are q's values at the roots of p.
+pub fn of_value<I: Integral>(p: Polynomial<I>, q: Reduced<I>) -> Polynomial<I> {
+  claim result.degree() <= p.degree()
+
+  // Each factor x - q(root) has a norm of at most (1 + q's norm) * max(1, |root|)^exponent. That's
+  // for q as it was written, since its remainder can have far longer coefficients.
+  exponent = u64(max(q.written.degree(), 0))
+  bits = p.degree() * q.written.norm().bit_length() + power(p.norm(), exponent).bit_length()
+  ring = Residues.new(p.leading(), p.degree(), bits)
+
+  sums = value_power_sums(divided(q.remainder, q.denominator, ring), monic(p, ring), ring)
+  from_power_sums(sums, power(p.leading(), exponent), ring)
+}
+
+// For each k up to a monic polynomial's degree, returns the sum of q(root)^k over its roots.
+fn value_power_sums<I: Integral>(
+  q: Polynomial<I>,
+  divisor: Polynomial<I>,
+  ring: Residues<I>,
+) -> List<I> {
+  low_sums = power_sums(divisor, divisor.degree() - 1, ring)
+  var sums: List<I> = [low_sums[0]], current = Polynomial<I>.from_ints([1])
+  for _ in 0..divisor.degree() {
+    current = remainder(current.mul(q), divisor, ring)
     sums.push(ring.reduce(dot(current.coefficients, low_sums)))
   }
 
-  from_power_sums(sums, leading, ring)
+  sums
 }
 
 fn remainder<I: Integral>(
@@ -147,7 +170,11 @@ pub fn of_reciprocal<I: Integral>(p: Polynomial<I>) -> Polynomial<I> {
 
 // Returns p divided by its leading coefficient.
 fn monic<I: Integral>(p: Polynomial<I>, ring: Residues<I>) -> Polynomial<I> {
-  inverse = ring.reciprocal(p.leading())
+  divided(p, p.leading(), ring)
+}
+
+fn divided<I: Integral>(p: Polynomial<I>, divisor: I, ring: Residues<I>) -> Polynomial<I> {
+  inverse = ring.reciprocal(divisor)
   Polynomial.new(p.coefficients.map(coefficient => ring.reduce(coefficient.mul(inverse))))
 }
 

@@ -69,6 +69,13 @@ test "a power's polynomial is Sylvester's resultant" (a: Lower, s: Leading) {
   expect of_power(poly(p), u64(exponent)) == sylvester(constants(p), x_minus_power)
 }
 
+test "a value's polynomial is Sylvester's resultant" (a: Lower, b: Lower, s: Leading, t: Leading) {
+  p: List<Int> = a + [s]
+  q: List<Int> = b + [t]
+  q_minus_x = [poly([q[0], -1])].list() + constants(q[1..])
+  expect of_value(poly(p), Reduced.new(poly(q), poly(p))) == sylvester(constants(p), q_minus_x)
+}
+
 expect of_root(poly([-2, 5, 7]), 3) == poly([-2, 0, 0, 5, 0, 0, 7])
 
 // Polynomials whose roots are known
@@ -93,6 +100,7 @@ fn expect_roots_combine(left: [Ratio], right: [Ratio]) {
   expect of_sum(p, q) == sums.primitive()
   expect of_product(p, q) == products.primitive()
   expect of_power(p, 3) == cubes.primitive()
+  expect of_value(p, Reduced.new(poly([0, 0, 0, 1]), p)) == cubes.primitive()
 }
 
 fn line(numerator: Integer, denominator: Integer) -> Polynomial<Integer> {
@@ -133,5 +141,15 @@ test "a resultant needs no integer much longer than a determinant would" (a: Ope
   determinant_bits = b.degree * a.row_bits() + a.degree * b.row_bits()
   for eliminated in [of_sum(p, q), of_product(p, q), of_power(p, u64(b.degree))] {
     for coefficient in eliminated.coefficients { expect coefficient.widest <= 4 * determinant_bits }
+  }
+}
+
+test "a long polynomial's value needs no integer much longer than a determinant would" (
+  a: Operand,
+) {
+  (p, q) = (a.polynomial(), Polynomial<Metered>.from_ints(List.filled(41, 1)))
+  determinant_bits = 40 * a.row_bits() + a.degree * 8
+  for coefficient in of_value(p, Reduced.new(q, p)).coefficients {
+    expect coefficient.widest <= 4 * determinant_bits
   }
 }
