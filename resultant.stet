@@ -106,7 +106,7 @@ pub fn of_value<I: Integral>(p: Polynomial<I>, q: Reduced<I>) -> Polynomial<I> {
   bits = p.degree() * q.written.norm().bit_length() + power(p.norm(), exponent).bit_length()
   ring = Residues.new(p.leading(), p.degree(), bits)
 
-  sums = value_power_sums(divided(q.remainder, q.denominator, ring), monic(p, ring), ring)
+  sums = value_power_sums(residue_of(q, ring), monic(p, ring), ring)
   from_power_sums(sums, power(p.leading(), exponent), ring)
 }
 
@@ -173,6 +173,10 @@ fn monic<I: Integral>(p: Polynomial<I>, ring: Residues<I>) -> Polynomial<I> {
   divided(p, p.leading(), ring)
 }
 
+fn residue_of<I: Integral>(q: Reduced<I>, ring: Residues<I>) -> Polynomial<I> {
+  divided(q.remainder, q.denominator, ring)
+}
+
 fn divided<I: Integral>(p: Polynomial<I>, divisor: I, ring: Residues<I>) -> Polynomial<I> {
   inverse = ring.reciprocal(divisor)
   Polynomial.new(p.coefficients.map(coefficient => ring.reduce(coefficient.mul(inverse))))
@@ -206,4 +210,130 @@ fn from_power_sums<I: Integral>(sums: [I], leading: I, ring: Residues<I>) -> Pol
   }
 
   Polynomial.new(terms.reversed()).primitive()
+}
+
+// Equations whose coefficients are algebraic
+
+// A coefficient: a polynomial in one of several numbers, which are known by their positions.
+pub data Term<I: Integral> { number: Size, value: Reduced<I> }
+
+// Eliminates the numbers from an equation in y, given their minimal polynomials and a term for each
+// power of y. The result is the product of the related equations, of which there's one for each way
+// to pick a root of every minimal polynomial. The top term mustn't be 0 in any of those.
+pub fn of_equation<I: Integral>(minimals: [Polynomial<I>], terms: [Term<I>]) -> Polynomial<I> {
+  require not terms.is_empty()
+
+  var related = 1
+  for minimal in minimals { related *= minimal.degree() }
+
+  (top, lower) = (terms[terms.size - 1], terms[..terms.size - 1])
+  top_values = of_value(minimals[top.number], top.value)
+  (leading, ring) = prepare_equation(minimals, terms, top_values, related)
+
+  tower = Tower.new(minimals, ring)
+  from_top = lower.reversed().map(term => (term.number, residue_of(term.value, ring)))
+  scale =
+    negated_reciprocal(residue_of(top.value, ring), top_values, tower.divisors[top.number], ring)
+
+  // Newton's identities give the power sums of every related equation at once.
+  var sums: List<I> = [I.from_int(related * lower.size)], latest_first = List<List<I>>()
+  for k in 1..=related * lower.size {
+    var total = tower.constant(0)
+    for i, (number, factor) in from_top.first_items(k) {
+      earlier = if i + 1 == k { tower.constant(k) } else { latest_first[i] }
+      for j, part in tower.times(earlier, number, factor) { total[j] = total[j].add(part) }
+    }
+
+    latest_first.insert(0, tower.times(total, top.number, scale))
+    latest_first.truncate(lower.size)
+    sums.push(ring.reduce(dot(latest_first[0], tower.traces)))
+  }
+
+  from_power_sums(sums, leading, ring)
+}
+
+// Returns the leading coefficient of an equation's resultant, and residues that are long enough for
+// the others. A related equation's norm is at most the sum of the terms' norms, times
+// max(1, |root|)^highest for each number, where `highest` is its highest power in any term.
+fn prepare_equation<I: Integral>(
+  minimals: [Polynomial<I>],
+  terms: [Term<I>],
+  top_values: Polynomial<I>,
+  related: Int,
+) -> (I, Residues<I>) {
+  norm = Polynomial.new(terms.map(term => term.value.written.norm())).norm()
+  var bits = related * norm.bit_length(), scale = I.from_int(1), divisor = top_values.coefficient(0)
+  for number, minimal in minimals {
+    var highest = 0
+    for term in terms {
+      if term.number == number { highest = max(highest, term.value.written.degree()) }
+    }
+
+    exponent = u64(highest * (related / minimal.degree()))
+    bits += power(minimal.norm(), exponent).bit_length()
+    scale = scale.mul(power(minimal.leading(), exponent))
+    divisor = divisor.mul(minimal.leading())
+  }
+
+  // Up to its sign, the product of a polynomial's roots is its constant over its leading
+  // coefficient.
+  repeats = u64(related / top_values.degree())
+  leading = scale.mul(power(top_values.coefficient(0), repeats))
+    .floor_div(power(top_values.leading(), repeats))
+  (leading, Residues.new(divisor, related * (terms.size - 1), bits))
+}
+
+// Returns -1 / q at the divisor's roots, given a polynomial whose roots are q's values there. If
+// c0 + c1 * q + c2 * q^2 + … is 0, then -1 / q is (c1 + c2 * q + …) / c0.
+fn negated_reciprocal<I: Integral>(
+  q: Polynomial<I>,
+  values: Polynomial<I>,
+  divisor: Polynomial<I>,
+  ring: Residues<I>,
+) -> Polynomial<I> {
+  var total = Polynomial<I>.new([])
+  for coefficient in reverse values.coefficients[1..] {
+    total = remainder(total.mul(q).add(Polynomial.new([coefficient])), divisor, ring)
+  }
+
+  divided(total, values.coefficient(0), ring)
+}
+
+// Arithmetic on polynomials in several numbers, in which each number's power stays below its
+// degree. Such a polynomial is a list with a residue for each product of powers, and along that
+// list the first number's power changes fastest. `traces` has each product's sum over all the
+// choices of roots.
+type Tower<I: Integral> { divisors: List<Polynomial<I>>, traces: List<I>, ring: Residues<I> }
+
+fn Tower.new(minimals: [Polynomial<I>], take ring: Residues<I>) -> Tower<I> {
+  divisors = minimals.map(minimal => monic(minimal, ring))
+  var traces: List<I> = [I.from_int(1)]
+  for divisor in divisors {
+    sums = power_sums(divisor, divisor.degree() - 1, ring)
+    traces = sums.flat_map(sum => traces.map(trace => ring.reduce(trace.mul(sum))))
+  }
+
+  Tower { divisors, traces, ring }
+}
+
+fn Tower.constant(self, n: Int) -> List<I> {
+  List.filled_by(@traces.size, i => I.from_int(if i == 0 { n } else { 0 }))
+}
+
+// Multiplies by a polynomial in just one of the numbers.
+fn Tower.times(self, element: [I], number: Size, factor: Polynomial<I>) -> List<I> {
+  var stride = 1
+  for divisor in @divisors[..number] { stride *= divisor.degree() }
+
+  degree = @divisors[number].degree()
+  var product = @constant(0)
+  for start in 0..element.size {
+    if start / stride % degree != 0 { continue }
+    row = Polynomial.new(List.filled_by(degree, i => element[start + i * stride]))
+    for i, part in remainder(row.mul(factor), @divisors[number], @ring).coefficients {
+      product[start + i * stride] = part
+    }
+  }
+
+  product
 }

@@ -1,6 +1,6 @@
 import big { Integer }
 import random
-import ./helpers { Metered, Small, int, poly, product }
+import ./helpers { Metered, Small, int, irreducible, poly, product }
 
 type Lower = List<Small> where 1 <= it.size <= 3
 type Leading = Int where 1 <= it <= 12
@@ -76,6 +76,18 @@ test "a value's polynomial is Sylvester's resultant" (a: Lower, b: Lower, s: Lea
   expect of_value(poly(p), Reduced.new(poly(q), poly(p))) == sylvester(constants(p), q_minus_x)
 }
 
+type Curve = List<Lower> where 2 <= it.size <= 4
+
+test "a curve's polynomial is Sylvester's resultant" (constant: Small, a: Lower, curve: Curve) {
+  p = irreducible(constant, a[1..], a[0])
+  terms = curve.map(each => Term { number: 0, value: Reduced.new(poly(each), p) })
+  if terms[terms.size - 1].value.is_zero() { return }
+
+  by_power_of_x = List.filled_by(3, i => poly(curve.map(each => each.get(i) else 0)))
+  eliminated = sylvester(p.coefficients.map(c => Polynomial.new([c])), by_power_of_x)
+  expect of_equation([p], terms) == eliminated
+}
+
 expect of_root(poly([-2, 5, 7]), 3) == poly([-2, 0, 0, 5, 0, 0, 7])
 
 // Polynomials whose roots are known
@@ -114,6 +126,43 @@ test "a resultant's roots are those of its operands, combined" (left: Ratios, ri
 test "a resultant is right when its degree or a denominator rules out the first primes" {
   expect_roots_combine([(1, 257 * 263), (-2, 271)], [(3, 269), (5, 1)])
   expect_roots_combine(List.filled(17, (2, 3)), List.filled(16, (-1, 5)))
+}
+
+type FewRatios = List<Ratio> where 1 <= it.size <= 3
+
+test "an equation's resultant is the product of the related equations" (
+  constants: FewRatios,
+  slopes: FewRatios,
+  tops: FewRatios,
+) {
+  minimals = [constants, slopes, tops].map(roots => {
+    product(roots.map(((n, d)) => line(int(n), int(d)))).primitive()
+  })
+
+  // The equation is (w^2 + 1)y^3 + uy^2 + vy + u, whose top is never 0.
+  terms = [(0, poly([0, 1])), (1, poly([0, 1])), (0, poly([0, 1])), (2, poly([1, 0, 1]))].map(
+    ((number, p)) => Term { number, value: Reduced.new(p, minimals[number]) }
+  )
+
+  var expected = poly([1])
+  for (u, a) in constants {
+    for (v, b) in slopes {
+      for (w, c) in tops {
+        square = int(c).pow(2)
+        (whole_u, whole_v) = (square.mul_int(u).mul_int(b), square.mul_int(v).mul_int(a))
+        top = int(w).pow(2).add(square).mul_int(a).mul_int(b)
+        expected = expected.mul(Polynomial.new([whole_u, whole_v, whole_u, top]))
+      }
+    }
+  }
+
+  expect of_equation(minimals, terms) == expected.primitive()
+}
+
+test "an equation's resultant is right when its top rules out the first primes" {
+  p = poly([-2, 0, 263])
+  terms = [poly([0, 1]), poly([257 * 269])].map(q => Term { number: 0, value: Reduced.new(q, p) })
+  expect of_equation([p], terms) == poly([-2, 0, 263 * (257 * 269).pow(2)])
 }
 
 // The size of the work
