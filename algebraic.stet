@@ -12,7 +12,7 @@ import ./polynomial { Polynomial }
 import ./proofs/descartes { Fraction }
 import ./proofs/root { Root, floor_gives_rounding, floors_give_order, same_if_inside }
 import ./reduced { Reduced }
-import ./resultant
+import ./resultant { Term }
 import ./rounding { rounds_up, with_point }
 
 // The one root that a polynomial has in an interval. The polynomial is primitive and irreducible,
@@ -382,6 +382,26 @@ pub fn Algebraic.value_of_big(self, coefficients: [I]) -> Algebraic<I> {
   // The resultant is a power of the result's minimal polynomial.
   minimal = resultant.of_value(@polynomial, value).square_free()
   single_out([minimal], bits => value.enclosure(@enclosure(bits)))
+}
+
+// Returns the upper polynomial's value at this number, divided by the lower one's. It fails if the
+// lower one is 0 there, even if the upper one is too.
+pub fn Algebraic.ratio_of(self, upper: [Int], lower: [Int]) -> Algebraic<I> fails Undefined {
+  @ratio_of_big(upper.map(n => I.from_int(n)), lower.map(n => I.from_int(n)))
+}
+
+pub fn Algebraic.ratio_of_big(self, upper: [I], lower: [I]) -> Algebraic<I> fails Undefined {
+  divisor = @reduce(lower)
+  if divisor.is_zero() { fail Undefined.division_by_zero }
+
+  // The ratio is the root of lower * y - upper, and the resultant is a power of its minimal
+  // polynomial.
+  constant = @reduce(upper.map(n => negated(n)))
+  terms = [Term { number: 0, value: constant }, Term { number: 0, value: divisor }]
+  single_out([resultant.of_equation([@polynomial], terms).square_free()], bits => {
+    near = @enclosure(bits)
+    constant.enclosure(near).neg().mul(try divisor.enclosure(near).reciprocal())
+  })
 }
 
 // Returns -1, 0 or 1, as the polynomial is negative, 0 or positive at this number.

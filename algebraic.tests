@@ -520,3 +520,39 @@ test "a tiny value never counts as 0" {
     expect root_of(2).value_of_big(p.coefficients) == whole(1).sub(root_of(2), limit).pow(exponent)
   }
 }
+
+test "two ratios give a point that's exactly on the circle" {
+  t = whole(2).root(3, limit)
+  (x, y) = (t.ratio_of([1, 0, -1], [1, 0, 1]), t.ratio_of([0, 2], [1, 0, 1]))
+  expect x.digits(20) == "-0.22702358087138125808" and x.coefficients() == [3, 15, 9, 5].map(int)
+  expect y.digits(20) == "0.97388926153250884570"
+  expect x.pow(2).add(y.pow(2), limit) == whole(1)
+}
+
+test "a ratio fails when its lower polynomial is 0, even if the upper one is too" {
+  expect root_of(2).ratio_of([-2, 0, 1], [-4, 0, 0, 0, 1]) fails Undefined.division_by_zero
+  expect root_of(2).ratio_of([1], []) fails Undefined.division_by_zero
+  expect whole(3).ratio_of([1], [-3, 1]) fails Undefined.division_by_zero
+  expect root_of(2).ratio_of([-2, 0, 1], [0, 1]) == whole(0)
+  expect root_of(2).ratio_of([], [5]) == whole(0)
+}
+
+test "a ratio is the one reached step by step" (a: Sample, upper: WideTerms, lower: Terms) {
+  x = a.number()
+  (above, below) = (step_by_step(x, upper), step_by_step(x, lower))
+  if below.sign() == 0 {
+    expect x.ratio_of(upper, lower) fails Undefined.division_by_zero
+    return
+  }
+
+  (ratio, expected) = (x.ratio_of(upper, lower), above.div(below, limit))
+  expect ratio == expected and "{ratio}" == "{expected}"
+  expect_one_root(ratio)
+  if above.sign() != 0 { expect x.ratio_of(lower, upper) == expected.reciprocal() }
+}
+
+test "a ratio is right when its lower polynomial is nearly 0" {
+  // At √2, 1 / (x - 1)^500 is (x + 1)^500.
+  lower = helpers.product(List.filled(500, poly([-1, 1]))).coefficients
+  expect root_of(2).ratio_of_big([int(1)], lower) == root_of(2).value_of([1, 1]).pow(500)
+}
