@@ -60,7 +60,7 @@ pub fn most_roots<I: Integral>(polynomial: Polynomial<I>, interval: Interval<I>)
 }
 
 // Replaces x with x + offset.
-fn translate<I: Integral>(edit terms: [I], offset: I) {
+pub fn translate<I: Integral>(edit terms: [I], offset: I) {
   spec shift = offset.exact_value()
   spec expected = translated(exact_values(old terms), shift)
   claim if I.is_proved { exact_values(terms) == expected }
