@@ -3,6 +3,7 @@
 pub module
 
 import big { Integer }
+import ./disc { Disc }
 import ./factoring/factor { irreducible_factors }
 import ./integral { Integral, floor_root, negated, plus, power, power_of_two }
 import ./interval { Interval }
@@ -38,6 +39,10 @@ pub type DegreeLimit = Int where it >= 1
 
 // Which root to take: 2 for a square root, 3 for a cube root, and so on.
 pub type RootIndex = Int where it >= 1
+
+// A real root of an equation. Its multiplicity is odd if the equation's value changes sign there,
+// and even if it only touches 0.
+pub data Solution<I: Integral> { root: Algebraic<I>, multiplicity: Int }
 
 // An operation was refused, since it would have had to build a polynomial of this degree.
 pub data DegreeTooHigh { degree: i128, max_degree: DegreeLimit }
@@ -424,6 +429,72 @@ pub fn Algebraic.sign_of_big(self, coefficients: [I]) -> Int {
 
 fn Algebraic.reduce(self, coefficients: [I]) -> Reduced<I> {
   Reduced.new(Polynomial.new(copy coefficients), @polynomial)
+}
+
+// Solving equations in them
+//
+// Each call returns every real root once, from the lowest up, with its multiplicity.
+
+// Solves a curve for y, with this number as x. The curve has a polynomial in x for each power of y,
+// so x^2 + y^2 - 4 is [[-4, 0, 1], [], [1]]. It builds a polynomial of the number's degree times
+// the highest power of y, before x is put in.
+pub fn Algebraic.solve_curve(self, curve: [List<Int>], max_degree: DegreeLimit) -> List<Solution<I>>
+    fails DegreeTooHigh | Undefined {
+  @solve_curve_big(curve.map(coefficients => coefficients.map(n => I.from_int(n))), max_degree)
+}
+
+pub fn Algebraic.solve_curve_big(
+  self,
+  curve: [List<I>],
+  max_degree: DegreeLimit,
+) -> List<Solution<I>> fails DegreeTooHigh | Undefined {
+  highest = curve.find_last_where(coefficients => coefficients.any(n => n.sign() != 0))
+    else fail Undefined.zero_polynomial
+  check_degree(i128(@degree()) * highest, max_degree)
+
+  terms = curve[..highest + 1].map(coefficients => Term { number: 0, value: @reduce(coefficients) })
+  top = terms.find_last_where(term => not term.value.is_zero()) else fail Undefined.zero_polynomial
+  solutions([self], terms[..top + 1])
+}
+
+// Solves an equation whose terms are polynomials in these numbers, and whose top term isn't 0.
+fn solutions<I: Integral>(numbers: [Algebraic<I>], terms: [Term<I>]) -> List<Solution<I>> {
+  if terms.size == 1 { return [] }
+
+  // The resultant has the roots of the related equations too, whose multiplicity here is 0.
+  factors = irreducible_factors(resultant.of_equation(numbers.map(x => x.polynomial), terms))
+  var found = List<Solution<I>>()
+  for root in factors.flat_map(factor => roots_of_factor(factor)) {
+    multiplicity = root.multiplicity_in(numbers, terms, factors)
+    if multiplicity > 0 { found.push(Solution { root, multiplicity }) }
+  }
+
+  found.sort_with((a, b) => a.root.compare(b.root) < 0)
+  found
+}
+
+// Every root of the equation, real or complex, is a root of one of its resultant's factors. So once
+// this number is their only root in a disc, any that the equation has in there are this one.
+fn Algebraic.multiplicity_in(
+  self,
+  numbers: [Algebraic<I>],
+  terms: [Term<I>],
+  factors: [Polynomial<I>],
+) -> Size {
+  var bits = first_precision
+  loop {
+    // Near a repeated root the value is as small as a power of the distance, and the coefficients'
+    // errors have to be smaller still.
+    near = numbers.map(number => number.enclosure(bits * terms.size))
+    coefficients = terms.map(term => term.value.enclosure(near[term.number]))
+
+    disc = Disc.around(@enclosure(bits), terms.size - 1)
+    if disc.count_roots_within(coefficients) is some(count) {
+      if count == 0 or disc.has_one_root(factors) { return count }
+    }
+
+    bits *= 2
+  }
 }
 
 // Comparing them

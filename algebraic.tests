@@ -556,3 +556,133 @@ test "a ratio is right when its lower polynomial is nearly 0" {
   lower = helpers.product(List.filled(500, poly([-1, 1]))).coefficients
   expect root_of(2).ratio_of_big([int(1)], lower) == root_of(2).value_of([1, 1]).pow(500)
 }
+
+// Curves
+
+fn solution(root: Real, multiplicity: Int) -> Solution<big.Integer> {
+  Solution { root, multiplicity }
+}
+
+test "a line touches the folium of Descartes at one point, and crosses it at another" {
+  folium: List<List<Int>> = [[0, 0, 0, 1], [0, -3], [], [1]]
+  (x, y) = (whole(4).root(3, limit), whole(2).root(3, limit))
+  expect x.solve_curve(folium, 9) == [solution(y.mul(whole(-2), limit), 1), solution(y, 2)]
+  expect x.solve_curve(folium, 8) fails DegreeTooHigh { degree: 9, max_degree: 8 }
+  expect whole(0).solve_curve(folium, 9) == [solution(whole(0), 3)]
+}
+
+test "a line crosses one circle twice, and misses a smaller one" {
+  found = ninth_degree().solve_curve([[-4, 0, 1], [], [1]], 18)
+  expect found.map(each => (each.root.digits(20), each.root.degree(), each.multiplicity))
+    == [("-1.68006623748860646918", 18, 1), ("1.68006623748860646918", 18, 1)]
+  expect ninth_degree().solve_curve([[-1, 0, 1], [], [1]], 18).is_empty()
+}
+
+test "a curve's degree counts as written, even if its top is 0 at that x" {
+  x = root_of(2)
+  expect x.solve_curve([[-1], [0, 1], [-2, 0, 1]], 4) == [solution(x.reciprocal(), 1)]
+  expect x.solve_curve([[-1], [0, 1], [-2, 0, 1]], 3) fails DegreeTooHigh {
+    degree: 4,
+    max_degree: 3,
+  }
+
+  expect x.solve_curve([[-2, 0, 1], [-2, 0, 1]], 2) fails Undefined.zero_polynomial
+  expect x.solve_curve([[-2, 0, 1], [-2, 0, 1]], 1) fails DegreeTooHigh { degree: 2, max_degree: 1 }
+
+  // Polynomials that are written as 0 don't count.
+  expect x.solve_curve([[0, -1], [1], [], [0, 0]], 2) == [solution(x, 1)]
+}
+
+test "a curve that comes down to a constant has no roots, unless that's 0" {
+  x = root_of(2)
+  expect x.solve_curve([[0, 1]], 1).is_empty() and x.solve_curve([[5], [-2, 0, 1]], 2).is_empty()
+  expect x.solve_curve([], 1) fails Undefined.zero_polynomial
+  expect x.solve_curve([[], [0, 0]], 1) fails Undefined.zero_polynomial
+  expect x.solve_curve([[-2, 0, 1]], 1) fails Undefined.zero_polynomial
+}
+
+test "a root that a related curve shares has only its own multiplicity" {
+  // This is (y - x)^2 (y + x)(y - 1), and at -√2 the first two swap their roots.
+  curve: List<List<Int>> = [[0, 0, 0, -1], [0, 0, 1, 1], [0, 1, -1], [-1, -1], [1]]
+  x = root_of(2)
+  expect x.solve_curve(curve, 8) == [solution(x.neg(), 1), solution(whole(1), 1), solution(x, 2)]
+  expect x.neg().solve_curve(curve, 8)
+    == [solution(x.neg(), 2), solution(whole(1), 1), solution(x, 1)]
+}
+
+test "a related curve's root doesn't count, however nearly it fits" {
+  scale = int(10).pow(each(1, 30, 300))
+  tiny = root_of(2).div(Real.from_big(scale), limit)
+
+  // The related line's root is -tiny.
+  line: List<List<big.Integer>> = [[int(0), int(-1)], [scale]]
+  expect root_of(2).solve_curve_big(line, 2) == [solution(tiny, 1)]
+
+  // This is y(y^2 + tiny). The related curve has three real roots, beside this one's complex pair.
+  cubic: List<List<big.Integer>> = [[], [int(0), int(1)], [], [scale]]
+  expect root_of(2).solve_curve_big(cubic, 6) == [solution(whole(0), 1)]
+}
+
+// A factor of a curve, (lower * y - upper)^multiplicity.
+data Branch { upper: Short, lower: Short, multiplicity: Repeats }
+type Short = List<Tiny> where it.size <= 3
+type Tiny = Int where -2 <= it <= 2
+type Repeats = Int where 1 <= it <= 3
+type Branches = List<Branch> where it.size <= 3
+
+fn curve_product(
+  a: [Polynomial<big.Integer>],
+  b: [Polynomial<big.Integer>],
+) -> List<Polynomial<big.Integer>> {
+  var total = List.filled(a.size + b.size - 1, poly([]))
+  for i, p in a {
+    for j, q in b { total[i + j] = total[i + j].add(p.mul(q)) }
+  }
+
+  total
+}
+
+// Adds a root to a list that's in order, or adds to its multiplicity.
+fn include(edit expected: List<Solution<big.Integer>>, root: Real, multiplicity: Int) {
+  at = expected.count(each => each.root.compare(root) < 0)
+  if at < expected.size and expected[at].root == root {
+    expected[at].multiplicity += multiplicity
+  } else {
+    expected.insert(at, solution(root, multiplicity))
+  }
+}
+
+test "a curve has just the roots of its factors" (a: Sample, branches: Branches, square: Short) {
+  x = a.number()
+
+  // One factor is y^2 - square, whose roots may be real in only some of the related curves.
+  var curve: List<Polynomial<big.Integer>> = [poly(square.map(n => -n)), poly([]), poly([1])]
+  var expected = List<Solution<big.Integer>>(), is_zero = false
+  if step_by_step(x, square).sign() >= 0 {
+    root = step_by_step(x, square).sqrt(limit)
+    for each in [root, root.neg()] { include(edit expected, each, 1) }
+  }
+
+  for branch in branches {
+    for _ in 0..branch.multiplicity {
+      curve = curve_product(curve, [poly(branch.upper.map(n => -n)), poly(branch.lower)])
+    }
+
+    (upper, lower) = (step_by_step(x, branch.upper), step_by_step(x, branch.lower))
+    if lower.sign() != 0 {
+      include(edit expected, upper.div(lower, limit), branch.multiplicity)
+    } else if upper.sign() == 0 {
+      is_zero = true
+    }
+  }
+
+  written = curve.map(p => p.coefficients)
+  if is_zero {
+    expect x.solve_curve_big(written, limit) fails Undefined.zero_polynomial
+    return
+  }
+
+  found = x.solve_curve_big(written, limit)
+  expect found == expected
+  for each in found { expect_one_root(each.root) }
+}
