@@ -44,7 +44,8 @@ pub type RootIndex = Int where it >= 1
 // and even if it only touches 0.
 pub data Solution<I: Integral> { root: Algebraic<I>, multiplicity: Int }
 
-// An operation was refused, since it would have had to build a polynomial of this degree.
+// An operation was refused, since it would have had to build a polynomial of this degree. A degree
+// that doesn't fit is given as the largest i128.
 pub data DegreeTooHigh { degree: i128, max_degree: DegreeLimit }
 
 DegreeTooHigh is Shown {
@@ -434,6 +435,50 @@ fn Algebraic.reduce(self, coefficients: [I]) -> Reduced<I> {
 // Solving equations in them
 //
 // Each call returns every real root once, from the lowest up, with its multiplicity.
+
+// Solves an equation whose coefficients are any numbers, starting with the constant term. Zeros at
+// the top are dropped. What counts against the limit is the equation's degree times that of every
+// coefficient, equal ones included.
+pub fn Algebraic.solve(coefficients: [Algebraic<I>], max_degree: DegreeLimit) -> List<Solution<I>>
+    fails DegreeTooHigh | Undefined {
+  top = coefficients.find_last_where(x => x.sign() != 0) else fail Undefined.zero_polynomial
+  kept = coefficients[..top + 1]
+
+  var degree = i128(top)
+  for coefficient in kept {
+    degree = degree.checked_mul(coefficient.degree()) else i128.max_value()
+  }
+
+  check_degree(degree, max_degree)
+
+  (numbers, terms) = as_terms(kept)
+  solutions(numbers, terms)
+}
+
+// Writes each coefficient as a polynomial in one of some numbers, after multiplying them all by the
+// fractions' least common denominator. A fraction is then a constant, in the first number.
+fn as_terms<I: Integral>(coefficients: [Algebraic<I>]) -> (List<Algebraic<I>>, List<Term<I>>) {
+  var scale = I.from_int(1)
+  for coefficient in coefficients {
+    if coefficient.to_fraction() is some((_, denominator)) {
+      scale = scale.mul(denominator.floor_div(denominator.gcd(scale)))
+    }
+  }
+
+  var numbers: List<Algebraic<I>> = [Algebraic.from_int(0)], terms = List<Term<I>>()
+  for coefficient in coefficients {
+    if coefficient.to_fraction() is some((numerator, denominator)) {
+      whole = numerator.mul(scale.floor_div(denominator))
+      terms.push(Term { number: 0, value: numbers[0].reduce([whole]) })
+    } else {
+      number = numbers.find(coefficient) else numbers.size
+      if number == numbers.size { numbers.push(coefficient) }
+      terms.push(Term { number, value: coefficient.reduce([I.from_int(0), scale]) })
+    }
+  }
+
+  (numbers, terms)
+}
 
 // Solves a curve for y, with this number as x. The curve has a polynomial in x for each power of y,
 // so x^2 + y^2 - 4 is [[-4, 0, 1], [], [1]]. It builds a polynomial of the number's degree times

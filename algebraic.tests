@@ -686,3 +686,116 @@ test "a curve has just the roots of its factors" (a: Sample, branches: Branches,
   expect found == expected
   for each in found { expect_one_root(each.root) }
 }
+
+// Equations with any numbers as coefficients
+
+test "an equation has its own root, and none of a related one" {
+  equation = [root_of(3).neg(), root_of(2).neg(), whole(0), whole(0), whole(0), whole(1)]
+  expect Real.solve(equation, 20).map(s => (s.root.digits(20), s.root.degree(), s.multiplicity))
+    == [("1.28871667711369453481", 20, 1)]
+  expect Real.solve(equation, 19) fails DegreeTooHigh { degree: 20, max_degree: 19 }
+}
+
+test "equal coefficients each count against the limit" {
+  x = root_of(2)
+  expect Real.solve([x, x], 4) == [solution(whole(-1), 1)]
+  expect Real.solve([x, x], 3) fails DegreeTooHigh { degree: 4, max_degree: 3 }
+
+  // These have one polynomial, but they're different numbers.
+  expect Real.solve([x.neg(), x], 4) == [solution(whole(1), 1)]
+}
+
+test "a degree that's too large to report is given as the largest that fits" {
+  highest = Int.max_value()
+  expect Real.solve(List.filled(each(121, 200), root_of(2)), highest) fails DegreeTooHigh {
+    degree: 0x7fff_ffff_ffff_ffff_ffff_ffff_ffff_ffff,
+    ..,
+  }
+
+  refusal = DegreeTooHigh { degree: i128(119) * (1 << 60) * (1 << 60), max_degree: highest }
+  _ = Real.solve(List.filled(120, root_of(2)), highest) catch DegreeTooHigh(e) {
+    expect e == refusal
+    return
+  }
+
+  panic("it wasn't refused")
+}
+
+test "touching is told from crossing, and from missing" {
+  (x, tiny) = (root_of(2), whole(10).pow(-50))
+  slope = x.mul(whole(-2), limit)
+  expect Real.solve([whole(2), slope, whole(1)], 4) == [solution(x, 2)]
+  expect Real.solve([whole(2).add(tiny.pow(2), limit), slope, whole(1)], 4).is_empty()
+  expect Real.solve([whole(2).sub(tiny.pow(2), limit), slope, whole(1)], 4)
+    == [solution(x.sub(tiny, limit), 1), solution(x.add(tiny, limit), 1)]
+}
+
+test "an equation in fractions has its multiplicities too" {
+  expected = [solution(whole(-2), 3), solution(whole(1), 2)]
+  expect Real.solve([8, -4, -10, 1, 4, 1].map(whole), 5) == expected
+  expect Real.solve([8, -4, -10, 1, 4, 1].map(n => Real.from_fraction(n, 12)), 5) == expected
+}
+
+test "zeros at an equation's top are dropped, however they were reached" {
+  zero = root_of(2).mul(root_of(2), limit).sub(whole(2), limit)
+  expect Real.solve([whole(-3), whole(2), zero], 1) == [solution(Real.from_fraction(3, 2), 1)]
+  expect Real.solve([root_of(2)], 1).is_empty() and Real.solve([root_of(2), zero], 1).is_empty()
+  expect Real.solve([], 1) fails Undefined.zero_polynomial
+  expect Real.solve([zero, zero, zero], 1) fails Undefined.zero_polynomial
+}
+
+test "a line's root is a quotient" (a: Sample, b: Sample) {
+  (x, y) = (a.number(), b.number())
+  if y.sign() != 0 {
+    expect Real.solve([x.neg(), y], limit) == [solution(x.div(y, limit), 1)]
+  }
+}
+
+test "a quadratic's roots are those of the formula" (a: Sample, b: Sample, scale: Small) {
+  // The equation is y^2 + 2py + q, times a fraction.
+  (p, q, factor) = (a.number(), b.number(), Real.from_fraction(2 * scale + 1, 6))
+  equation = [q, p.mul(whole(2), limit), whole(1)].map(x => x.mul(factor, limit))
+  discriminant = p.pow(2).sub(q, limit)
+
+  var expected = List<Solution<big.Integer>>()
+  if discriminant.sign() >= 0 {
+    root = discriminant.sqrt(limit)
+    for offset in [root, root.neg()] { include(edit expected, offset.sub(p, limit), 1) }
+  }
+
+  expect Real.solve(equation, limit) == expected
+}
+
+type Cubic = List<Short> where it.size <= 4
+
+test "an equation has the same roots as the curve that it came from" (a: Sample, curve: Cubic) {
+  x = a.number()
+  coefficients = curve.map(p => x.value_of(p))
+  if coefficients.all(c => c.sign() == 0) { return }
+  expect Real.solve(coefficients, 243) == x.solve_curve(curve.map(p => p.map(n => Int(n))), 9)
+}
+
+test "a root that's repeated four times is found, among irrational coefficients" {
+  // This is (y - ∛2)^4 (y + ∛2)^2.
+  x = whole(2).root(3, limit)
+  equation = List.filled_by(7, i => x.pow(6 - i).mul(whole([1, -2, -1, 4, -1, -2, 1][i]), limit))
+  expect Real.solve(equation, 486) == [solution(x.neg(), 2), solution(x, 4)]
+}
+
+test "values, ratios, curves and equations are the same with another integer type" (
+  a: Sample,
+  upper: Terms,
+  b: Sample,
+) {
+  (x, y) = (a.number(), b.number())
+  (basic_x, basic_y) = (with_basic(x), with_basic(y))
+  wide = upper.map(n => Basic { inner: int(n) })
+  expect "{basic_x.value_of_big(wide)}" == "{x.value_of(upper)}"
+  expect basic_x.sign_of_big(wide) == x.sign_of(upper)
+  expect "{basic_x.ratio_of(upper, [1, 0, 1])}" == "{x.ratio_of(upper, [1, 0, 1])}"
+
+  curve: List<List<Int>> = [upper.map(n => Int(n)), [0, 1], [1]]
+  expect "{basic_x.solve_curve(curve, limit)}" == "{x.solve_curve(curve, limit)}"
+  expect "{Algebraic.solve([basic_x, basic_y, with_basic(whole(3))], limit)}"
+    == "{Real.solve([x, y, whole(3)], limit)}"
+}
