@@ -400,9 +400,16 @@ pub fn Algebraic.ratio_of_big(self, upper: [I], lower: [I]) -> Algebraic<I> fail
   divisor = @reduce(lower)
   if divisor.is_zero() { fail Undefined.division_by_zero }
 
-  // The ratio is the root of lower * y - upper, and the resultant is a power of its minimal
-  // polynomial.
+  // The ratio is the root of lower * y - upper.
   constant = @reduce(upper.map(n => negated(n)))
+  if constant.remainder.degree() <= 0 and divisor.remainder.degree() == 0 {
+    return quotient(
+      negated(constant.remainder.coefficient(0)).mul(divisor.denominator),
+      divisor.remainder.leading().mul(constant.denominator),
+    )
+  }
+
+  // The resultant is a power of the result's minimal polynomial.
   terms = [Term { number: 0, value: constant }, Term { number: 0, value: divisor }]
   single_out([resultant.of_equation([@polynomial], terms).square_free()], bits => {
     near = @enclosure(bits)
