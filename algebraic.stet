@@ -393,10 +393,16 @@ pub fn Algebraic.value_of_big(self, coefficients: [I]) -> Algebraic<I> {
 // Returns the upper polynomial's value at this number, divided by the lower one's. It fails if the
 // lower one is 0 there, even if the upper one is too.
 pub fn Algebraic.ratio_of(self, upper: [Int], lower: [Int]) -> Algebraic<I> fails Undefined {
+  claim if @sign_of(lower) returns sign { fails == (sign == 0) }
+  claim if succeeds { result.degree() <= @degree() }
+
   @ratio_of_big(upper.map(n => I.from_int(n)), lower.map(n => I.from_int(n)))
 }
 
 pub fn Algebraic.ratio_of_big(self, upper: [I], lower: [I]) -> Algebraic<I> fails Undefined {
+  claim if @sign_of_big(lower) returns sign { fails == (sign == 0) }
+  claim if succeeds { result.degree() <= @degree() }
+
   divisor = @reduce(lower)
   if divisor.is_zero() { fail Undefined.division_by_zero }
 
@@ -423,6 +429,8 @@ pub fn Algebraic.sign_of(self, coefficients: [Int]) -> Int {
 }
 
 pub fn Algebraic.sign_of_big(self, coefficients: [I]) -> Int {
+  claim (result == 0) == @reduce(coefficients).is_zero()
+
   value = @reduce(coefficients)
   if value.is_zero() { return 0 }
 
@@ -436,6 +444,8 @@ pub fn Algebraic.sign_of_big(self, coefficients: [I]) -> Int {
 }
 
 fn Algebraic.reduce(self, coefficients: [I]) -> Reduced<I> {
+  claim result.is_zero() or coefficients.any(n => n.sign() != 0)
+
   Reduced.new(Polynomial.new(copy coefficients), @polynomial)
 }
 
@@ -448,23 +458,64 @@ fn Algebraic.reduce(self, coefficients: [I]) -> Reduced<I> {
 // coefficient, equal ones included.
 pub fn Algebraic.solve(coefficients: [Algebraic<I>], max_degree: DegreeLimit) -> List<Solution<I>>
     fails DegreeTooHigh | Undefined {
-  top = coefficients.find_last_where(x => x.sign() != 0) else fail Undefined.zero_polynomial
-  kept = coefficients[..top + 1]
-
-  var degree = i128(top)
-  for coefficient in kept {
-    degree = degree.checked_mul(coefficient.degree()) else i128.max_value()
+  claim every top in 0..coefficients.size {
+    if is_top(coefficients, top) {
+      (fails DegreeTooHigh) == (top * degree_product(coefficients[..top + 1]) > max_degree)
+    }
   }
 
-  check_degree(degree, max_degree)
+  claim (fails Undefined) == every x in coefficients { x.sign() == 0 }
+  claim if succeeds {
+    every found in result { found.root.degree() <= max_degree }
+  }
+
+  top = coefficients.find_last_where(x => x.sign() != 0) else fail Undefined.zero_polynomial
+  kept = coefficients[..top + 1]
+  check_degree(counted_degree(kept), max_degree)
 
   (numbers, terms) = as_terms(kept)
   solutions(numbers, terms)
 }
 
+spec fn is_top<I: Integral>(coefficients: [Algebraic<I>], top: Int) -> Bool {
+  every i in top..coefficients.size { (coefficients[i].sign() != 0) == (i == top) }
+}
+
+spec fn degree_product<I: Integral>(numbers: [Algebraic<I>]) -> Int {
+  resultant.product_of(numbers.map(x => x.degree()))
+}
+
+proof fn one_more_degree<I: Integral>(numbers: [Algebraic<I>], next: Algebraic<I>) {
+  claim degree_product(numbers + [next]) == degree_product(numbers) * next.degree()
+  claim degree_product(numbers) <= degree_product(numbers + [next])
+}
+
+fn counted_degree<I: Integral>(coefficients: [Algebraic<I>]) -> i128 {
+  spec top = coefficients.size - 1
+  require not coefficients.is_empty()
+  claim result == min(top * degree_product(coefficients), i128.max_value())
+
+  var degree = i128(coefficients.size - 1)
+  spec var exact = top
+  for i, coefficient in coefficients {
+    invariant exact == top * degree_product(coefficients[..i])
+    invariant exact >= 0 and degree == min(exact, i128.max_value())
+
+    proof one_more_degree(coefficients[..i], coefficient)
+    prove identical(coefficients[..i + 1], coefficients[..i] + [coefficient])
+    spec exact *= coefficient.degree()
+    degree = degree.checked_mul(coefficient.degree()) else i128.max_value()
+  }
+
+  degree
+}
+
 // Writes each coefficient as a polynomial in one of some numbers, after multiplying them all by the
 // fractions' least common denominator. A fraction is then a constant, in the first number.
 fn as_terms<I: Integral>(coefficients: [Algebraic<I>]) -> (List<Algebraic<I>>, List<Term<I>>) {
+  claim degree_product(result.0) <= degree_product(coefficients)
+  claim result.1.size == coefficients.size
+
   var scale = I.from_int(1)
   for coefficient in coefficients {
     if coefficient.to_fraction() is some((_, denominator)) {
@@ -473,7 +524,12 @@ fn as_terms<I: Integral>(coefficients: [Algebraic<I>]) -> (List<Algebraic<I>>, L
   }
 
   var numbers: List<Algebraic<I>> = [Algebraic.from_int(0)], terms = List<Term<I>>()
-  for coefficient in coefficients {
+  for i, coefficient in coefficients {
+    invariant degree_product(numbers) <= degree_product(coefficients[..i])
+
+    proof one_more_degree(coefficients[..i], coefficient)
+    proof one_more_degree(numbers, coefficient)
+    prove identical(coefficients[..i + 1], coefficients[..i] + [coefficient])
     if coefficient.to_fraction() is some((numerator, denominator)) {
       whole = numerator.mul(scale.floor_div(denominator))
       terms.push(Term { number: 0, value: numbers[0].reduce([whole]) })
@@ -492,6 +548,17 @@ fn as_terms<I: Integral>(coefficients: [Algebraic<I>]) -> (List<Algebraic<I>>, L
 // the highest power of y, before x is put in.
 pub fn Algebraic.solve_curve(self, curve: [List<Int>], max_degree: DegreeLimit) -> List<Solution<I>>
     fails DegreeTooHigh | Undefined {
+  claim (fails DegreeTooHigh) == any i in 0..curve.size {
+    @degree() * i > max_degree and curve[i].any(n => I.from_int(n).sign() != 0)
+  }
+
+  claim (fails Undefined)
+    == (not (fails DegreeTooHigh)
+      and every p in curve { @reduce(p.map(n => I.from_int(n))).is_zero() })
+  claim if succeeds {
+    every found in result { found.root.degree() <= max_degree }
+  }
+
   @solve_curve_big(curve.map(coefficients => coefficients.map(n => I.from_int(n))), max_degree)
 }
 
@@ -500,23 +567,42 @@ pub fn Algebraic.solve_curve_big(
   curve: [List<I>],
   max_degree: DegreeLimit,
 ) -> List<Solution<I>> fails DegreeTooHigh | Undefined {
-  highest = curve.find_last_where(coefficients => coefficients.any(n => n.sign() != 0))
-    else fail Undefined.zero_polynomial
-  check_degree(i128(@degree()) * highest, max_degree)
+  claim (fails DegreeTooHigh) == any i in 0..curve.size {
+    @degree() * i > max_degree and curve[i].any(n => n.sign() != 0)
+  }
 
-  terms = curve[..highest + 1].map(coefficients => Term { number: 0, value: @reduce(coefficients) })
+  claim (fails Undefined)
+    == (not (fails DegreeTooHigh) and every p in curve { @reduce(p).is_zero() })
+  claim if succeeds {
+    every found in result { found.root.degree() <= max_degree }
+  }
+
+  if curve.find_last_where(coefficients => coefficients.any(n => n.sign() != 0)) is some(highest) {
+    check_degree(i128(@degree()) * highest, max_degree)
+  }
+
+  terms = curve.map(coefficients => Term { number: 0, value: @reduce(coefficients) })
   top = terms.find_last_where(term => not term.value.is_zero()) else fail Undefined.zero_polynomial
+  prove curve[top].any(n => n.sign() != 0)
+  prove degree_product([self]) == @degree()
   solutions([self], terms[..top + 1])
 }
 
 // Solves an equation whose terms are polynomials in these numbers, and whose top term isn't 0.
 fn solutions<I: Integral>(numbers: [Algebraic<I>], terms: [Term<I>]) -> List<Solution<I>> {
+  claim every found in result {
+    found.root.degree() <= (terms.size - 1) * degree_product(numbers)
+  }
+
   if terms.size == 1 { return [] }
 
   // The resultant has the roots of the related equations too, whose multiplicity here is 0.
-  factors = irreducible_factors(resultant.of_equation(numbers.map(x => x.polynomial), terms))
+  eliminated = resultant.of_equation(numbers.map(x => x.polynomial), terms)
+  factors = irreducible_factors(eliminated)
   var found = List<Solution<I>>()
   for root in factors.flat_map(factor => roots_of_factor(factor)) {
+    invariant every kept in found { kept.root.degree() <= eliminated.degree() }
+
     multiplicity = root.multiplicity_in(numbers, terms, factors)
     if multiplicity > 0 { found.push(Solution { root, multiplicity }) }
   }

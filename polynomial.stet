@@ -10,6 +10,7 @@ pub type Polynomial<I: Integral> { pub readonly coefficients: List<I> }
 
 pub fn Polynomial.new(take coefficients: List<I>) -> Polynomial<I> {
   claim result.coefficients.size <= coefficients.size
+  claim result.is_zero() or coefficients.any(n => n.sign() != 0)
 
   var kept = coefficients
   while kept.last() is some(last) and last.sign() == 0 { kept.truncate(kept.size - 1) }

@@ -8,6 +8,7 @@ import ./integral { Integral }
 import ./interval { Interval }
 import ./polynomial { Polynomial }
 import ./proofs/descartes { Fraction }
+import ./reduced { Reduced }
 import ./resultant
 import ./rounding { rounds_up }
 
@@ -16,9 +17,10 @@ pub proof fn claims_apply_to_big_integers(n: Integer) {
   claim Integer.is_proved and n.exact_value() == n.value()
 }
 
-// Every call that takes a degree limit.
+// Every call that takes a degree limit is a Call or a Problem.
 pub type Call = on_number(Operation) | roots(List<Int>) | roots_big(List<Integer>)
 pub type Operation = add(Real) | sub(Real) | mul(Real) | div(Real) | sqrt | root(RootIndex)
+pub type Problem = equation(List<Real>) | curve(List<List<Int>>) | curve_big(List<List<Integer>>)
 
 // A call that's refused for its degree hasn't begun to build its polynomial, or to factor one.
 pub fn refusal_comes_first(x: Real, call: Call, max_degree: DegreeLimit) {
@@ -56,6 +58,22 @@ pub fn refusal_does_no_arithmetic(x: Real, operation: Operation, max_degree: Deg
     :div(y) => _ = x.div(y, max_degree)
     :sqrt => _ = x.sqrt(max_degree)
     :root(index) => _ = x.root(index, max_degree)
+  }
+}
+
+// An equation or a curve that's refused for its degree hasn't had a number put into any polynomial,
+// and hasn't begun to build its resultant, or to factor one.
+pub fn refusal_comes_before_solving(x: Real, problem: Problem, max_degree: DegreeLimit) {
+  claim if fails DegreeTooHigh(_) {
+    Reduced.new never called
+      and resultant.of_equation never called
+      and irreducible_factors never called
+  }
+
+  match problem {
+    :equation(coefficients) => _ = Real.solve(coefficients, max_degree)
+    :curve(curve) => _ = x.solve_curve(curve, max_degree)
+    :curve_big(curve) => _ = x.solve_curve_big(curve, max_degree)
   }
 }
 

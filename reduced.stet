@@ -15,6 +15,8 @@ pub type Reduced<I: Integral> {
 
 // Works by Horner's rule, and takes away a multiple of `minimal` whenever its degree is reached.
 pub fn Reduced.new(take written: Polynomial<I>, minimal: Polynomial<I>) -> Reduced<I> {
+  claim if written.is_zero() { result.is_zero() }
+
   var remainder = Polynomial<I>.new([]), denominator = I.from_int(1)
   for coefficient in reverse written.coefficients {
     remainder = Polynomial.new([coefficient.mul(denominator)].list() + remainder.coefficients)

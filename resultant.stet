@@ -221,10 +221,17 @@ pub data Term<I: Integral> { number: Size, value: Reduced<I> }
 // power of y. The result is the product of the related equations, of which there's one for each way
 // to pick a root of every minimal polynomial. The top term mustn't be 0 in any of those.
 pub fn of_equation<I: Integral>(minimals: [Polynomial<I>], terms: [Term<I>]) -> Polynomial<I> {
+  spec degrees = minimals.map(minimal => minimal.degree())
   require not terms.is_empty()
+  require every minimal in minimals { minimal.degree() >= 1 }
+  claim result.degree() <= (terms.size - 1) * product_of(degrees)
 
   var related = 1
-  for minimal in minimals { related *= minimal.degree() }
+  for i, minimal in minimals {
+    invariant related == product_of(degrees[..i])
+
+    related *= minimal.degree()
+  }
 
   (top, lower) = (terms[terms.size - 1], terms[..terms.size - 1])
   top_values = of_value(minimals[top.number], top.value)
@@ -237,7 +244,10 @@ pub fn of_equation<I: Integral>(minimals: [Polynomial<I>], terms: [Term<I>]) -> 
 
   // Newton's identities give the power sums of every related equation at once.
   var sums: List<I> = [I.from_int(related * lower.size)], latest_first = List<List<I>>()
-  for k in 1..=related * lower.size {
+  while sums.size <= related * lower.size {
+    invariant sums.size <= related * lower.size + 1
+
+    k = sums.size
     var total = tower.constant(0)
     for i, (number, factor) in from_top.first_items(k) {
       earlier = if i + 1 == k { tower.constant(k) } else { latest_first[i] }
@@ -250,6 +260,13 @@ pub fn of_equation<I: Integral>(minimals: [Polynomial<I>], terms: [Term<I>]) -> 
   }
 
   from_power_sums(sums, leading, ring)
+}
+
+pub spec fn product_of(numbers: [Int]) -> Int {
+  claim if every n in numbers { n >= 1 } { result >= 1 }
+
+  last = numbers.last() else return 1
+  product_of(numbers[..numbers.size - 1]) * last
 }
 
 // Returns the leading coefficient of an equation's resultant, and residues that are long enough for

@@ -34,6 +34,17 @@ fn total_degree(n: Int) -> Int {
   Real.from_int(n).sqrt(2).degree() + Algebraic<Wide>.from_int(n).sqrt(2).degree()
 }
 
-fn main() { Console.print("{total_degree(2)}") }
+fn highest_degree<I: Integral>(x: Algebraic<I>) -> Int {
+  claim if succeeds { result <= 4 }
+
+  y = x.ratio_of([1], [1, 1]).value_of([0, 1, 1])
+  found = Algebraic.solve([y, x], 4) + y.solve_curve([[0, 1], [], [1]], 4)
+  if found.last() is some(solution) { solution.root.degree() } else { 0 }
+}
+
+fn main() {
+  Console.print("{total_degree(2)}")
+  Console.print("{highest_degree(Real.from_int(2))} {highest_degree(Algebraic<Wide>.from_int(2))}")
+}
 END
 stet prove --thorough
