@@ -24,6 +24,25 @@ fn main() {
 }
 ```
 
+Numbers can go back into polynomials and equations. This finds where the line x = ∛4 meets the curve x^3 - 3xy + y^3 = 0:
+
+```stet
+import local/algebraic { Real }
+
+const limit = 64
+
+fn main() {
+  x = Real.from_int(4).root(3, limit)
+  Console.print("{x.value_of([0, 1, 1])}")  // 4.107243... (a root of x^3 - 12x - 20)
+
+  // A curve has a polynomial in x for each power of y. Here they're x^3, -3x, 0 and 1.
+  for point in x.solve_curve([[0, 0, 0, 1], [0, -3], [], [1]], limit) {
+    verb = if point.multiplicity % 2 == 0 { "touches" } else { "crosses" }
+    Console.print("{verb} at {point.root.digits(6)}")  // crosses at -2.519842, touches at 1.259921
+  }
+}
+```
+
 demo/main.stet is a longer tour, with crossed ladders and Gauss's 17-gon.
 
 ## Calls
@@ -31,7 +50,10 @@ demo/main.stet is a longer tour, with crossed ladders and Gauss's 17-gon.
 |-|-|
 | Make a number | `from_int(n)`, `from_fraction(numerator, denominator)` |
 | Solve an equation | `roots(coefficients, limit)` gives each real root once, from the lowest up |
-| Do those with big integers | `from_big`, `from_fraction_big`, `roots_big` |
+| Solve one whose coefficients are numbers | `solve(coefficients, limit)` gives a `Solution { root, multiplicity }` for each real root, from the lowest up |
+| Solve a curve for y | `x.solve_curve(curve, limit)` gives the same |
+| Put a number into a polynomial | `x.value_of(coefficients)`, `x.sign_of(coefficients)`, `x.ratio_of(upper, lower)` |
+| Do those with big integers, or your own | `from_big`, `from_fraction_big`, `roots_big`, `solve_curve_big`, `value_of_big`, `sign_of_big`, `ratio_of_big` |
 | Calculate | `add`, `sub`, `mul` and `div`, which take `(other, limit)`, and `neg()`, `abs()`, `reciprocal()`, `pow(exponent)` |
 | Take a root | `sqrt(limit)`, `root(index, limit)` |
 | Compare | `==`, and `compare(other)` or `sign()`, which give -1, 0 or 1 |
@@ -39,7 +61,9 @@ demo/main.stet is a longer tour, with crossed ladders and Gauss's 17-gon.
 | Get digits | `digits(places)` cuts the rest off, and `digits(places, :half_even)` rounds |
 | Look inside | `degree()`, `coefficients()`, `bounds()`, `to_fraction()` |
 
-A call fails with `Undefined` if it divides by zero, takes an even root of a negative number, or asks for the roots of the zero polynomial.
+Every list of coefficients starts with the constant term, and an empty one is 0.
+
+A call fails with `Undefined` if it divides by zero, takes an even root of a negative number, or asks for the roots of the zero polynomial. That includes a ratio of 0 to 0, and a curve whose polynomials are all 0 at your x.
 
 ## The degree limit
 Degrees multiply, and the time grows with them. So each call that could raise a degree takes a limit, and fails with `DegreeTooHigh` before it starts if the polynomial that it has to build would be above that.
@@ -49,10 +73,12 @@ Degrees multiply, and the time grows with them. So each call that could raise a 
 | `add`, `sub`, `mul`, `div` | the product of the two degrees |
 | `root`, `sqrt` | the number's degree times the index |
 | `roots` | that of the polynomial that it's given |
+| `solve` | the equation's degree times every coefficient's, once zeros at the top are dropped. Equal coefficients each count |
+| `solve_curve` | the degree of x times the highest power of y, as the curve is written |
 
-Each result is then reduced to its minimal polynomial, so degrees fall again when terms cancel. To square a number, use `pow(2)`, which never raises its degree.
+Each result is then reduced to its minimal polynomial, so degrees fall again when terms cancel. To square a number, use `pow(2)`, which never raises its degree. Nor do `value_of` and `ratio_of`, so they take no limit, and they're much quicker than adding and multiplying step by step.
 
-As a guide, adding two square roots takes about 50 µs, a sum of seven takes 0.3 s (degree 128), the 1000th root of 2 takes about 10 s, as does an equation of degree 128 with two roots that share nearly 600 places, and a million digits of √2 take 0.6 s. The limit doesn't bound the size of coefficients, so if an exponent, a count of places or an integer comes from outside, limit that yourself.
+As a guide, adding two square roots takes about 50 µs, a sum of seven takes 0.3 s (degree 128), the 1000th root of 2 takes about 10 s, as does an equation of degree 128 with two roots that share nearly 600 places, and a million digits of √2 take 0.6 s. At a number of degree 9, a polynomial with 30 terms takes 0.4 ms, where step by step takes 0.3 s. One with 100,000 terms takes about a second, and that grows with the square of its length. An equation whose coefficients are six different square roots takes 0.4 s (degree 320). The limit doesn't bound the size of coefficients, so if an exponent, a count of places, a polynomial's length or an integer comes from outside, limit that yourself.
 
 ## Your own integer type
 `Real` is `Algebraic<big.Integer>`. For another type, give it a line for `Integral`, and use `Algebraic<YourType>`. The line needs `from_int`, `to_int`, `decimal`, `sign`, `add`, `sub`, `mul` and `floor_div`. integral.stet describes them, along with five more that you can supply for speed, and its line for `big.Integer` is an example. Leave out `is_proved` and `exact_value`, which are only for proofs. Import the trait with `import local/algebraic/integral { Integral }`.
@@ -66,10 +92,11 @@ The proofs are for `Real`, and for calls that end without a panic. One other int
 - `compare` and `sign` give the right one of -1, 0 and 1, however close the numbers are.
 - Two numbers are `==` only if they're the same number, so closeness never counts. The same number with the same polynomial is always `==`, whatever its intervals.
 - `floor`, `ceil` and `round` give the right integer in every rounding mode, and `digits` prints the rightly rounded number of units of its last place. Writing that integer out with a point is only tested.
-- `add`, `sub`, `mul`, `div`, `sqrt`, `root`, `roots` and `roots_big` are refused for their degree exactly when the table above says, and never return a number whose degree is above the limit.
-- A call that's refused for its degree hasn't begun to build its resultant, or to factor anything. A refused `add`, `sub`, `mul`, `div`, `sqrt` or `root` hasn't added, subtracted, multiplied or divided any big integers.
-- `from_fraction`, `from_fraction_big`, `div`, `reciprocal`, `pow`, `sqrt`, `root`, `roots` and `roots_big` fail with `Undefined` exactly when they have no answer, unless they're refused for their degree.
-- `pow`, `neg` and `reciprocal` never raise a degree.
+- `add`, `sub`, `mul`, `div`, `sqrt`, `root`, `roots`, `solve`, `solve_curve` and their `_big` forms are refused for their degree exactly when the table above says, and never return a number whose degree is above the limit.
+- A call that's refused for its degree hasn't begun to build its resultant, or to factor anything, and a refused `solve_curve` hasn't put x into any polynomial. A refused `add`, `sub`, `mul`, `div`, `sqrt` or `root` hasn't added, subtracted, multiplied or divided any big integers.
+- `from_fraction`, `from_fraction_big`, `div`, `reciprocal`, `pow`, `sqrt`, `root`, `roots`, `roots_big` and `solve` fail with `Undefined` exactly when they have no answer, unless they're refused for their degree.
+- `ratio_of` fails exactly when `sign_of` gives 0 for its lower polynomial. `solve_curve` fails with `Undefined` exactly when `sign_of` gives 0 for all of its polynomials, unless it's refused for its degree. That `sign_of` is right is only tested.
+- `pow`, `neg`, `reciprocal`, `value_of` and `ratio_of` never raise a degree.
 - If `add`, `mul`, `neg` or `reciprocal` returns a number whose degree is above 1, its interval has the true result. `sub` and `div` do the same for the sum with `other.neg()` and the product with `other.reciprocal()`. That the true result is a root of the polynomial is only tested.
 
 **Checked on every call,** with a proof that no path skips the check:
@@ -80,7 +107,9 @@ The proofs are for `Real`, and for calls that end without a panic. One other int
 - That arithmetic has the right polynomial, which takes resultants and the choice among their factors, and that a result which is a fraction is right.
 - That `abs`, `pow`, `sqrt` and `root` give the right number.
 - That `from_int`, `from_fraction` and their `_big` forms make the number that they're given, and that `roots` finds each root once and in order.
+- That `value_of`, `sign_of` and `ratio_of` give the right answer, and 0 only when it truly is.
+- That `solve` and `solve_curve` find each root once and in order, with the right multiplicity, and none of a related equation. They decide that in exact integers, by Rouché's theorem (disc.stet).
 - `coefficients`, `bounds`, `to_fraction`, how a number prints, and which degree or reason a failure gives.
 - That every call ends, and doesn't panic.
 
-The tests compare with Sturm's theorem, Sylvester's determinant, integer square roots, known identities and digits from Python.
+The tests compare with Sturm's theorem, Sylvester's determinant, integer square roots, step-by-step arithmetic, equations whose factors are known, known identities and digits from Python.

@@ -34,6 +34,15 @@ fn path_length(squares: [Int]) -> Real {
   total
 }
 
+// Where does a vertical line meet the folium of Descartes, x^3 - 3xy + y^3 = 0?
+fn print_folium_points(x: Real) {
+  // There's a polynomial in x for each power of y.
+  for point in x.solve_curve([[0, 0, 0, 1], [0, -3], [], [1]], limit) {
+    verb = if point.multiplicity % 2 == 0 { "touches" } else { "crosses" }
+    Console.print("The line x = {x.digits(6)} {verb} the folium at y = {point.root}")
+  }
+}
+
 fn main() {
   edge = whole(2).root(3, limit)
   Console.print("A cube of volume 2 has an edge of {edge.digits(40)}")
@@ -48,6 +57,8 @@ fn main() {
   (left, right) = (path_length([n - 1, n + 1]), path_length([n, n]))
   Console.print("One path is {left.digits(24)} long, and another {right}")
   Console.print("They're equal: {left == right}, and the first one's floor is {left.floor()}")
+
+  print_folium_points(edge.pow(2))
 
   _ = edge.root(100, limit) catch DegreeTooHigh(refusal) {
     Console.print("The edge's 100th root is refused: {refusal}")

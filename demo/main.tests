@@ -10,6 +10,8 @@ test "the tour prints its exact answers" {
     "Gauss's formula for the 17-gon is exact: true",
     "One path is 1999999.999999999999999999749999 long, and another 2000000",
     "They're equal: false, and the first one's floor is 1999999",
+    "The line x = 1.587401 crosses the folium at y = -2.519842... (a root of x^3 + 16)",
+    "The line x = 1.587401 touches the folium at y = 1.259921... (a root of x^3 - 2)",
     "The edge's 100th root is refused: this needs a polynomial of degree 300, and max_degree is 64",
   ]
 }

@@ -1,4 +1,4 @@
-// Runs the package on large inputs. The expected digits come from Python's decimal module.
+// Runs the package on large inputs. The expected digits come from Python's decimal and mpmath.
 
 import algebraic { Real }
 
@@ -38,6 +38,37 @@ fn main() {
   check("seven square roots' degree", seven.degree() == 128)
   check("seven square roots' digits", seven.digits(1000).ends_with("64890355016268707441"))
   check("seven square roots in reverse", seven == sum_of_square_roots([17, 13, 11, 7, 5, 3, 2]))
+
+  check(
+    "a value of degree 128",
+    seven.value_of([0, 1, 1]).digits(30) == "382.866631122365008413512560789261",
+  )
+  check(
+    "a ratio of degree 128",
+    seven.ratio_of([0, 2], [1, 0, 1]).digits(30) == "0.104570819362890497443608195547",
+  )
+
+  heights = seven.solve_curve([[-900, 0, 1], [], [1]], limit).map(point => point.root.digits(30))
+  height = "23.156138154441435140342185716599"
+  check("a curve of degree 256", heights == ["-{height}", height])
+
+  equation = [-2, 3, -5, 7, 11, 13].list().map(n => {
+    Real.from_int(n.abs()).sqrt(limit).mul(Real.from_int(n.sign()), limit)
+  })
+
+  check(
+    "an equation of degree 320",
+    Real.solve(equation, 320).map(each => each.root.digits(30))
+      == ["0.585159258729556158600175207495"],
+  )
+
+  ninth = Real.roots([-1, -1, 0, 0, 0, 0, 0, 0, 0, 1], limit)[0]
+  check(
+    "a polynomial with 50,000 terms",
+    ninth.value_of(List.filled(50_000, 1))
+      .digits(30)
+      .ends_with("996.592239996149920837533127236742"),
+  )
 
   difference = sum_of_square_roots([2, 3, 5, 28]).sub(sum_of_square_roots([2, 3, 5, 7]), limit)
   check("a degree of 256 that falls to 2", difference == Real.from_int(7).sqrt(limit))
