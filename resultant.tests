@@ -165,6 +165,14 @@ test "an equation's resultant is right when its top rules out the first primes" 
   expect of_equation([p], terms) == poly([-2, 0, 263 * (257 * 269).pow(2)])
 }
 
+test "an equation's resultant is right when its degree rules out the first primes" {
+  // The equation is √2 + y + y^2 + … + y^140.
+  (p, tail) = (poly([-2, 0, 1]), poly([0].list() + List.filled(140, 1)))
+  written = [poly([0, 1])].list() + List.filled(140, poly([1]))
+  terms = written.map(q => Term { number: 0, value: Reduced.new(q, p) })
+  expect of_equation([p], terms) == tail.mul(tail).sub(poly([2]))
+}
+
 // The size of the work
 
 type Degree = Int where 1 <= it <= 12
