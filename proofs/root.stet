@@ -62,6 +62,7 @@ pub proof fn is_one_point(root: Root, a: Fraction, b: Fraction) {
   claim if a.is_at_most(b) { root.versus(a) >= root.versus(b) }
   claim if a.is_below(b) { root.versus(a) == 1 or root.versus(b) == -1 }
 
+  // If a is past the interval, so is any b above it.
   fractions_are_ordered(root.high, a, b)
   if a.is_at_most(b) and b.is_at_most(a) {
     sign_at_unreduced(root.terms, a, b.d)
@@ -133,6 +134,7 @@ pub proof fn same_if_inside(root: Root, other: Root) {
     root.is_same_as(other) == (root.versus(other.low) == 1 and root.versus(other.high) == -1)
   }
 
+  // The other root is inside its own interval, so any root that's the same is too.
   prove other.versus(other.low) == 1, other.versus(other.high) == -1
 
   if root.terms == other.terms and root.versus(other.low) == 1 and root.versus(other.high) == -1 {
