@@ -17,7 +17,7 @@ None.
 - An integer type that has a bound must panic when it overflows.
 - A number's size has no limit, so `pow` and `digits` take none.
 - Numbers needn't work with `<`, or as keys of a Map or a Set. Callers use `compare`, and `sort_with` to sort.
-- The running times that README.md gives are acceptable.
+- Today's running times are acceptable, such as about 10 s for the 1000th root of 2 or a sum of eight square roots.
 - An odd root of a negative number is the negative real root, and 0^0 is 1.
 - A call that's both above the limit and undefined fails with `DegreeTooHigh`.
 - There's no default degree limit, and a limit is at least 1.
