@@ -425,6 +425,8 @@ pub fn Algebraic.ratio_of_big(self, upper: [I], lower: [I]) -> Algebraic<I> fail
 
 // Returns -1, 0 or 1, as the polynomial is negative, 0 or positive at this number.
 pub fn Algebraic.sign_of(self, coefficients: [Int]) -> Int {
+  claim (result == 0) == @reduce(coefficients.map(n => I.from_int(n))).is_zero()
+
   @sign_of_big(coefficients.map(n => I.from_int(n)))
 }
 
