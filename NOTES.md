@@ -1,7 +1,8 @@
 # Notes
 
 ## Open questions about the spec
-None.
+- Should a number print more than six places when it needs them to be read back? If another root of its polynomial has the same sign and six places, as 1/3 + √2/10^9 and 1/3 - √2/10^9 do, the two print the same. For now printing is as it was, and `parse` refuses that text, since a guess could give the wrong number.
+- Should `parse` take spellings that have one meaning but never print, such as `007`, `-0`, `+3`, `1x`, `x^1` and `3x^0`? For now they count as "any other form", and are malformed.
 
 ## Rules that must always hold
 1. A number's interval contains exactly one root of its polynomial.
@@ -11,6 +12,8 @@ None.
 5. An operation, equation or curve that would pass my degree limit is refused before the work begins, and no other is refused for its degree.
 6. I get every real root of my equation, with the right multiplicity, and never a root of a related one, such as the equation with -√2 in place of √2.
 7. A polynomial's value, ratio or sign at a number is exact. It's 0 only when it truly is, and equals the same number reached step by step.
+8. A number that I read is an ordinary one, with the same degree, coefficients and printing as that number reached any other way.
+9. Text that's malformed or above my limit fails at once, and never crashes my program.
 
 ## Other rules
 - The limit is on the polynomial that an operation has to build, and not on its answer. √2 × √2 is refused under a limit of 3.
@@ -28,3 +31,8 @@ None.
 - An equation first loses the zeros at its top, however they were reached. Its degree times every coefficient's degree then counts against the limit, equal coefficients included. If that's too large to report, the refusal reports the largest i128.
 - For a curve, what counts is the degree of x times the highest power of y whose polynomial has a nonzero coefficient as written. Top polynomials that are 0 at that x then just leave a lower equation.
 - An equation or a curve that comes down to a nonzero constant has no roots. If nothing is left, it fails as the zero polynomial.
+- `parse` checks the whole text's form first, then its degree, and only then looks for the number.
+- A text's degree is its highest power as written, whatever factors its polynomial has. If that's too large to report, the refusal reports the largest i128.
+- A text names a number only if just one root has its sign and digits. A repeated root counts once.
+- The root 0 has no minus sign, so `0.0...` can name it and `-0.0...` can't.
+- In a text, a nonzero constant is a polynomial with no root. The polynomial `0` is a zero term, and so is malformed.
