@@ -9,6 +9,7 @@ import ./integral { Integral, floor_root, negated, plus, power, power_of_two }
 import ./interval { Interval }
 import ./isolate { isolate_roots, isolates, most_roots }
 import ./narrow { narrow }
+import ./notation { read_number }
 import ./polynomial { Polynomial }
 import ./proofs/descartes { Fraction }
 import ./proofs/root { Root, floor_gives_rounding, floors_give_order, same_if_inside }
@@ -63,6 +64,17 @@ Undefined is Shown {
       :division_by_zero => "division by zero"
       :even_root_of_negative => "a negative number has no real root of an even index"
       :zero_polynomial => "every number is a root of the zero polynomial"
+    }
+  }
+}
+
+// A text can't be read as a number.
+pub type Unreadable = | malformed
+
+Unreadable is Shown {
+  fn text(self) -> LogLine {
+    match self {
+      :malformed => "the text isn't in a form that a number prints as"
     }
   }
 }
@@ -800,4 +812,13 @@ fn Algebraic.estimate_times(self, scale: I) -> I {
 
   near = narrow(@polynomial, @interval, scale.bit_length())
   near.low.mul(scale).floor_div(near.denominator())
+}
+
+// Reading them back
+
+// Reads "-3" or "22/7", spaced just as they print. A fraction needn't be in lowest terms.
+pub fn Algebraic.parse(text: Str) -> Algebraic<I> fails Unreadable | Undefined {
+  fraction = read_number(text) else fail Unreadable.malformed
+  if fraction.denominator.is_zero() { fail Undefined.division_by_zero }
+  quotient(fraction.numerator.value<I>(), fraction.denominator.value())
 }

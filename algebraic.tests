@@ -799,3 +799,56 @@ test "values, ratios, curves and equations are the same with another integer typ
   expect "{Algebraic.solve([basic_x, basic_y, with_basic(whole(3))], limit)}"
     == "{Real.solve([x, y, whole(3)], limit)}"
 }
+
+// Reading a number back
+
+test "an integer or a fraction is read, in lowest terms or not" {
+  expect Real.parse("-3") == whole(-3) and Real.parse("0") == whole(0)
+  expect Real.parse("22/7") == Real.from_fraction(22, 7)
+  expect Real.parse("-6/4").to_fraction() == (int(-3), int(2))
+  expect Real.parse("0/5") == whole(0) and Real.parse("5/1") == whole(5)
+}
+
+test "a denominator of 0 is a division by zero" {
+  expect Real.parse(each("1/0", "0/0", "-7/0")) fails Undefined.division_by_zero
+}
+
+test "a fraction's integers can be of any size" (a: big.Integer, b: big.Integer) {
+  (numerator, denominator) = (a.pow(3), b.abs().add_int(1))
+  expect Real.parse("{numerator}/{denominator}") == Real.from_fraction_big(numerator, denominator)
+}
+
+test "an integer or a fraction in any other form is malformed" {
+  text = each(
+    "",
+    "1.5",
+    "3/-4",
+    "22 / 7",
+    "-",
+    "--3",
+    "+3",
+    "- 3",
+    " 3",
+    "3 ",
+    "3\n",
+    "3/",
+    "/3",
+    "3/+4",
+    "1/2/3",
+    "1/0 ",
+    "007",
+    "-0",
+    "-0/5",
+    "1/02",
+    "1/00",
+    "1e3",
+    "1_000",
+    "1,000",
+    "0x10",
+    "−3",
+    "٣",
+    "x",
+  )
+
+  expect Real.parse(text) fails Unreadable.malformed
+}
