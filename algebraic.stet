@@ -9,7 +9,8 @@ import ./integral { Integral, floor_root, negated, plus, power, power_of_two }
 import ./interval { Interval }
 import ./isolate { isolate_roots, isolates, most_roots }
 import ./narrow { narrow }
-import ./notation { read_number }
+import ./notation { WrittenRoot, read_number }
+import ./numeral { joined_value }
 import ./polynomial { Polynomial }
 import ./proofs/descartes { Fraction }
 import ./proofs/root { Root, floor_gives_rounding, floors_give_order, same_if_inside }
@@ -68,13 +69,15 @@ Undefined is Shown {
   }
 }
 
-// A text can't be read as a number.
-pub type Unreadable = | malformed
+// A text is malformed, or it's well formed but doesn't name one number.
+pub type Unreadable = malformed | no_such_root | several_roots
 
 Unreadable is Shown {
   fn text(self) -> LogLine {
     match self {
       :malformed => "the text isn't in a form that a number prints as"
+      :no_such_root => "the polynomial has no root with that sign and those digits"
+      :several_roots => "several roots have that sign and those digits, so more places are needed"
     }
   }
 }
@@ -816,9 +819,43 @@ fn Algebraic.estimate_times(self, scale: I) -> I {
 
 // Reading them back
 
-// Reads "-3" or "22/7", spaced just as they print. A fraction needn't be in lowest terms.
-pub fn Algebraic.parse(text: Str) -> Algebraic<I> fails Unreadable | Undefined {
-  fraction = read_number(text) else fail Unreadable.malformed
-  if fraction.denominator.is_zero() { fail Undefined.division_by_zero }
-  quotient(fraction.numerator.value<I>(), fraction.denominator.value())
+// Reads "-3", "22/7" or "1.414213... (a root of x^2 - 2)", spaced just as they print. A fraction
+// needn't be in lowest terms. The last form names the one root that has that sign and those digits,
+// cut off at any place, and its polynomial's degree as written counts against the limit.
+pub fn Algebraic.parse(text: Str, max_degree: DegreeLimit) -> Algebraic<I>
+    fails Unreadable | DegreeTooHigh | Undefined {
+  written = read_number(text) else fail Unreadable.malformed
+  match written {
+    :fraction(fraction) => {
+      if fraction.denominator.is_zero() { fail Undefined.division_by_zero }
+      quotient(fraction.numerator.value<I>(), fraction.denominator.value())
+    }
+    :root(root) => {
+      check_degree(root.degree(), max_degree)
+      named_root(root)
+    }
+  }
+}
+
+fn named_root<I: Integral>(written: WrittenRoot) -> Algebraic<I> fails Unreadable {
+  units = joined_value<I>(written.whole.magnitude, written.places)
+  scale = power(I.from_int(10), u64(written.places.digits.size))
+
+  var roots =
+    irreducible_factors(written.polynomial<I>()).flat_map(factor => roots_of_factor(factor))
+  roots.retain(root => root.has_digits(written.whole.is_negative, units, scale))
+  if roots.size > 1 { fail Unreadable.several_roots }
+  roots.pop() else fail Unreadable.no_such_root
+}
+
+// Says whether the number has this sign, and its magnitude times a positive scale has this floor.
+fn Algebraic.has_digits(self, is_negative: Bool, units: I, scale: I) -> Bool {
+  next = plus(units, 1)
+  if is_negative {
+    @sign() < 0
+      and @compare_fraction(negated(units), scale) <= 0
+      and @compare_fraction(negated(next), scale) > 0
+  } else {
+    @compare_fraction(units, scale) >= 0 and @compare_fraction(next, scale) < 0
+  }
 }

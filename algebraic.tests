@@ -803,19 +803,20 @@ test "values, ratios, curves and equations are the same with another integer typ
 // Reading a number back
 
 test "an integer or a fraction is read, in lowest terms or not" {
-  expect Real.parse("-3") == whole(-3) and Real.parse("0") == whole(0)
-  expect Real.parse("22/7") == Real.from_fraction(22, 7)
-  expect Real.parse("-6/4").to_fraction() == (int(-3), int(2))
-  expect Real.parse("0/5") == whole(0) and Real.parse("5/1") == whole(5)
+  expect Real.parse("-3", 1) == whole(-3) and Real.parse("0", 1) == whole(0)
+  expect Real.parse("22/7", 1) == Real.from_fraction(22, 7)
+  expect Real.parse("-6/4", 1).to_fraction() == (int(-3), int(2))
+  expect Real.parse("0/5", 1) == whole(0) and Real.parse("5/1", 1) == whole(5)
 }
 
 test "a denominator of 0 is a division by zero" {
-  expect Real.parse(each("1/0", "0/0", "-7/0")) fails Undefined.division_by_zero
+  expect Real.parse(each("1/0", "0/0", "-7/0"), 1) fails Undefined.division_by_zero
 }
 
 test "a fraction's integers can be of any size" (a: big.Integer, b: big.Integer) {
   (numerator, denominator) = (a.pow(3), b.abs().add_int(1))
-  expect Real.parse("{numerator}/{denominator}") == Real.from_fraction_big(numerator, denominator)
+  expect Real.parse("{numerator}/{denominator}", 1)
+    == Real.from_fraction_big(numerator, denominator)
 }
 
 test "an integer or a fraction in any other form is malformed" {
@@ -850,5 +851,203 @@ test "an integer or a fraction in any other form is malformed" {
     "x",
   )
 
-  expect Real.parse(text) fails Unreadable.malformed
+  expect Real.parse(text, each(1, limit)) fails Unreadable.malformed
+}
+
+// Expects the text to give an ordinary number, which nothing tells from x.
+fn expect_read_as(text: Str, x: Real, max_degree: DegreeLimit = limit) {
+  found = Real.parse(text, max_degree)
+  expect found == x and found.degree() == x.degree()
+  expect found.coefficients() == x.coefficients() and "{found}" == "{x}"
+  expect_one_root(found)
+}
+
+test "a sign and digits choose one of a polynomial's roots" {
+  expect_read_as("1.414213... (a root of x^2 - 2)", root_of(2))
+  expect_read_as("-1.4... (a root of x^2 - 2)", root_of(2).neg())
+  expect_read_as("3.146264... (a root of x^4 - 10x^2 + 1)", root_of(2).add(root_of(3), limit))
+  expect_read_as("0.317837... (a root of x^4 - 10x^2 + 1)", root_of(3).sub(root_of(2), limit))
+}
+
+test "a root that's read is exact, whatever its size" {
+  text = "-0.227023... (a root of 5x^3 + 9x^2 + 15x + 3)"
+  expect "{Real.parse(text, limit)}" == text
+  expect Real.parse(text, limit).digits(20) == "-0.22702358087138125808"
+  expect_read_as(
+    "141421356237309504880.168872... (a root of x^2 - 20000000000000000000000000000000000000000)",
+    whole(10).pow(20).mul(root_of(2), limit),
+  )
+}
+
+test "the polynomial needn't be the number's own, and its degree counts as written" {
+  text = "1.41... (a root of -2x^5 + 8x^3 - 8x)"
+  expect_read_as(text, root_of(2), 5)
+  expect "{Real.parse(text, 5)}" == "1.414213... (a root of x^2 - 2)"
+  expect Real.parse(text, 4) fails DegreeTooHigh { degree: 5, max_degree: 4 }
+  expect_read_as("1.50... (a root of 2x^3 - 3x^2 - 4x + 6)", Real.from_fraction(3, 2))
+}
+
+test "digits that no root has name no number" {
+  text = each(
+    "1.414214... (a root of x^2 - 2)",
+    "-1.414214... (a root of x^2 - 2)",
+    "-1.259921... (a root of x^3 - 2)",
+    "1.0... (a root of x^2 + 1)",
+    "1.49... (a root of 2x - 3)",
+    "-1.49... (a root of 2x + 3)",
+    "1.0... (a root of 1)",
+  )
+
+  expect Real.parse(text, limit) fails Unreadable.no_such_root
+}
+
+test "the sign counts when every digit is 0" {
+  tiny = root_of(2).div(whole(10).pow(7), limit)
+  expect_read_as("0.000000... (a root of 50000000000000x^2 - 1)", tiny)
+  expect_read_as("-0.000000... (a root of 50000000000000x^2 - 1)", tiny.neg())
+
+  expect_read_as("0.0... (a root of 100x^2 + x)", whole(0))
+  expect_read_as("-0.0... (a root of 100x^2 + x)", Real.from_fraction(-1, 100))
+  expect Real.parse("-0.0... (a root of x)", limit) fails Unreadable.no_such_root
+}
+
+test "digits that two roots share name neither, until there are enough places" {
+  (third, tiny) = (Real.from_fraction(1, 3), root_of(2).div(whole(10).pow(9), limit))
+  x = third.add(each(tiny, tiny.neg()), limit)
+  expect Real.parse("{x}", limit) fails Unreadable.several_roots
+  expect_read_as("{x}".replace_first(x.digits(6), x.digits(9)), x)
+
+  // The roots can be of different factors. These are √2 and 7/5.
+  expect Real.parse(
+    "1.4... (a root of 5x^3 - 7x^2 - 10x + 14)",
+    limit,
+  ) fails Unreadable.several_roots
+  expect_read_as("1.41... (a root of 5x^3 - 7x^2 - 10x + 14)", root_of(2))
+  expect_read_as("1.40... (a root of 5x^3 - 7x^2 - 10x + 14)", Real.from_fraction(7, 5))
+}
+
+test "a number is read back from what it prints, with either integer type" (a: Sample, b: Sample) {
+  // A tiny number often prints the same as another root of its polynomial.
+  x = a.number().add(b.number(), limit).div(whole(each(1, 1_000_000)), limit)
+  text = "{x}"
+  if Real.roots_big(x.coefficients(), limit).count(root => "{root}" == text) > 1 {
+    expect Real.parse(text, limit) fails Unreadable.several_roots
+    return
+  }
+
+  expect_read_as(text, x, x.degree())
+  expect Algebraic<Basic>.parse(text, limit) == with_basic(x)
+}
+
+// A number's sign and digits, as the third form has them.
+fn signed_digits(x: Real, places: Size) -> Text {
+  sign = if x.sign() < 0 { "-" } else { "" }
+  "{sign}{x.abs().digits(places)}"
+}
+
+test "a text names a root just when no other has its sign and digits" (left: Terms, right: Short) {
+  // The last factor puts a root exactly where the first place changes.
+  p = poly(left).mul(poly(right)).mul(poly(right)).mul(poly([left.size - 3, 10]))
+  if p.is_zero() { return }
+
+  places = each(1, 3)
+  step = whole(10).pow(-places)
+  roots = Real.roots_big(p.coefficients, limit)
+  for root in roots {
+    for near in [root, root.neg(), root.add(step, limit), root.sub(step, limit)] {
+      digits = signed_digits(near, places)
+      text = "{digits}... (a root of {p})"
+      match roots.filter(other => signed_digits(other, places) == digits) {
+        [] => expect Real.parse(text, limit) fails Unreadable.no_such_root
+        [only] => expect_read_as(text, only)
+        else => expect Real.parse(text, limit) fails Unreadable.several_roots
+      }
+    }
+  }
+}
+
+fn refused_degree(text: Str) -> i128 {
+  _ = Real.parse(text, limit) catch DegreeTooHigh(refusal) { return refusal.degree }
+  panic("it wasn't refused")
+}
+
+test "a text's degree is reported as written, or as the largest that fits" {
+  expect refused_degree("1.000000... (a root of x^1000000000000 - 2)") == 1_000_000_000_000
+  expect refused_degree("1.0... (a root of x^{int(1).shl(64)} - 2)") == i128(1) << 64
+
+  huge = int(10).pow(each(39, 1_000))
+  expect refused_degree("1.0... (a root of x^{huge} - x^{huge.sub_int(1)})") == i128.max_value()
+}
+
+test "a root in any other form is malformed, whatever the limit" {
+  text = each(
+    "1.414213...",
+    "1.414213... (a root of x^2 - 2",
+    "1.414213... (a root of x^2 - 2) ",
+    "1.414213... (a root of x^2 - 2))",
+    "1.414213...(a root of x^2 - 2)",
+    "1.414213.... (a root of x^2 - 2)",
+    "1.414213… (a root of x^2 - 2)",
+    "1.414213 (a root of x^2 - 2)",
+    "1... (a root of x^2 - 2)",
+    "1.... (a root of x^2 - 2)",
+    ".7... (a root of 2x^2 - 1)",
+    "01.4... (a root of x^2 - 2)",
+    "+1.4... (a root of x^2 - 2)",
+    "1.-4... (a root of x^2 - 2)",
+    "3/2... (a root of 2x - 3)",
+  )
+
+  expect Real.parse(text, each(1, limit)) fails Unreadable.malformed
+}
+
+test "a polynomial that isn't written as one prints is malformed, whatever the limit" {
+  huge = "9".repeat(50)
+  polynomial = each(
+    "-2 + x^2",
+    "x^2 + x^2 - 4",
+    "x^9 - x^10",
+    "x^2 - 1 - 1",
+    "x^{huge}8 - x^{huge}9",
+    "x^{huge} - x^{huge}",
+    "",
+    "0",
+    "x^2 + 0x - 2",
+    "0x^3 + x^2 - 2",
+    "x^2 - 0",
+    "1x^2 - 2",
+    "x^2 - 1x",
+    "x^1 - 1",
+    "x^2 - 2x^0",
+    "x^02 - 2",
+    "x^2 - 02",
+    "x^2-2",
+    "x^2  - 2",
+    "x^2 + -2",
+    "+x^2 - 2",
+    "- x^2 + 2",
+    "x^2 - ",
+    "2*x - 3",
+    "2 x - 3",
+    "y^2 - 2",
+    "x^ - 2",
+    "x^-2 - 2",
+    "x2 - 2",
+    "2^2",
+    "x - 3/2",
+    "x^1000000000000 - two",
+  )
+
+  expect Real.parse(
+    "1.414213... (a root of {polynomial})",
+    each(1, limit),
+  ) fails Unreadable.malformed
+}
+
+test "an unreadable text says why" {
+  expect Unreadable.all.map(reason => "{reason}") == [
+    "the text isn't in a form that a number prints as",
+    "the polynomial has no root with that sign and those digits",
+    "several roots have that sign and those digits, so more places are needed",
+  ]
 }
