@@ -5,9 +5,9 @@ pub module
 import big { Integer }
 import ./disc { Disc }
 import ./factoring/factor { irreducible_factors }
-import ./integral { Integral, floor_root, negated, plus, power, power_of_two }
+import ./integral { Integral, ceil_div, floor_root, negated, plus, power, power_of_two }
 import ./interval { Interval }
-import ./isolate { isolate_roots, isolates, most_roots }
+import ./isolate { isolate_roots, isolate_roots_in, isolates, most_roots }
 import ./narrow { narrow }
 import ./notation { WrittenRoot, read_number }
 import ./numeral { joined_value }
@@ -838,14 +838,34 @@ pub fn Algebraic.parse(text: Str, max_degree: DegreeLimit) -> Algebraic<I>
 }
 
 fn named_root<I: Integral>(written: WrittenRoot) -> Algebraic<I> fails Unreadable {
+  is_negative = written.whole.is_negative
   units = joined_value<I>(written.whole.magnitude, written.places)
   scale = power(I.from_int(10), u64(written.places.digits.size))
 
-  var roots =
-    irreducible_factors(written.polynomial<I>()).flat_map(factor => roots_of_factor(factor))
-  roots.retain(root => root.has_digits(written.whole.is_negative, units, scale))
+  // Isolating every root could take far longer than the number took to calculate. The interval to
+  // search is kept rough, so that a text with many places doesn't give a number with huge bounds.
+  size = Interval {
+    low: units.shl(first_precision).floor_div(scale),
+    high: ceil_div(plus(units, 1).shl(first_precision), scale),
+    bits: first_precision,
+  }
+
+  near = if is_negative { size.neg() } else { size }
+  factors = irreducible_factors(written.polynomial<I>())
+  var roots = factors.flat_map(factor => roots_of_factor_near(factor, near))
+  roots.retain(root => root.has_digits(is_negative, units, scale))
   if roots.size > 1 { fail Unreadable.several_roots }
   roots.pop() else fail Unreadable.no_such_root
+}
+
+// Leaves out the irrational roots that aren't in the interval.
+fn roots_of_factor_near<I: Integral>(
+  factor: Polynomial<I>,
+  near: Interval<I>,
+) -> List<Algebraic<I>> {
+  if factor.degree() == 1 { return [rational(factor)] }
+  isolate_roots_in(factor, near)
+    .map(interval => checked(factor, interval) else panic("it's isolated"))
 }
 
 // Says whether the number has this sign, and its magnitude times a positive scale has this floor.

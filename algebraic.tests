@@ -966,6 +966,16 @@ test "a text names a root just when no other has its sign and digits" (left: Ter
   }
 }
 
+test "every place counts, and many places don't give a number larger bounds" {
+  x = each(root_of(2), root_of(2).neg())
+  long = Real.parse("{x.digits(6_000)}... (a root of x^2 - 2)", limit)
+  expect long == x and long.bounds() == Real.parse("{x}", limit).bounds()
+  expect Real.parse(
+    "{x.digits(6_000, :up)}... (a root of x^2 - 2)",
+    limit,
+  ) fails Unreadable.no_such_root
+}
+
 fn refused_degree(text: Str) -> i128 {
   _ = Real.parse(text, limit) catch DegreeTooHigh(refusal) { return refusal.degree }
   panic("it wasn't refused")

@@ -112,7 +112,21 @@ fn sign_changes<I: Integral>(terms: [I]) -> Size {
 // repeated root, or a rational one, which could fall on a cut.
 pub fn isolate_roots<I: Integral>(polynomial: Polynomial<I>) -> List<Interval<I>> {
   bound = root_bound(polynomial)
-  whole = Interval { low: negated(bound), high: bound, bits: 0 }
+  subdivide(polynomial, Interval { low: negated(bound), high: bound, bits: 0 })
+}
+
+// Does the same for just the roots in an interval.
+pub fn isolate_roots_in<I: Integral>(
+  polynomial: Polynomial<I>,
+  interval: Interval<I>,
+) -> List<Interval<I>> {
+  // Far beyond every root, the rule of signs would need huge integers to find nothing.
+  bound = root_bound(polynomial).shl(interval.bits)
+  if interval.low.compare(bound) >= 0 or interval.high.compare(negated(bound)) <= 0 { return [] }
+  subdivide(polynomial, interval)
+}
+
+fn subdivide<I: Integral>(polynomial: Polynomial<I>, whole: Interval<I>) -> List<Interval<I>> {
   var found = List<Interval<I>>()
   var waiting: List<(Interval<I>, Size)> = [(whole, most_roots(polynomial, whole))]
   while waiting.pop() is some((interval, count)) {

@@ -44,6 +44,19 @@ test "every real root gets its own interval" (constant: Small, terms: Terms, lea
   if not terms.is_empty() { expect_all_isolated(irreducible(constant, terms, leading)) }
 }
 
+test "a search of an interval finds just its roots" (
+  constant: Small,
+  terms: MiddleTerms,
+  low: i8,
+  width: u8,
+) {
+  p = irreducible(constant, terms, 0)
+  searched = between(low, Int(low) + width + 1, bits: 2)
+  intervals = isolate_roots_in(p, searched)
+  expect intervals.size == count_roots(p.coefficients, searched.low, searched.high, int(4))
+  expect intervals.all(interval => isolates(p, interval))
+}
+
 test "roots that are huge, tiny or very close are isolated" {
   expect_all_isolated(poly([Int.min_value(), 0, 1]))
   expect_all_isolated(poly([-2, 0, Int.max_value()]))
