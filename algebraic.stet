@@ -9,11 +9,10 @@ import ./integral { Integral, ceil_div, floor_root, negated, plus, power, power_
 import ./interval { Interval }
 import ./isolate { isolate_roots, isolate_roots_in, isolates, most_roots }
 import ./narrow { narrow }
-import ./notation { WrittenRoot, read_number }
-import ./numeral { joined_value }
+import ./notation { WrittenFraction, WrittenRoot, read_number }
 import ./polynomial { Polynomial }
 import ./proofs/descartes { Fraction }
-import ./proofs/root { Root, floor_gives_rounding, floors_give_order, same_if_inside }
+import ./proofs/root { Root, floor_gives_rounding, floors_give_order, is_one_point, same_if_inside }
 import ./reduced { Reduced }
 import ./resultant { Term }
 import ./rounding { rounds_up, with_point }
@@ -824,12 +823,22 @@ fn Algebraic.estimate_times(self, scale: I) -> I {
 // cut off at any place, and its polynomial's degree as written counts against the limit.
 pub fn Algebraic.parse(text: Str, max_degree: DegreeLimit) -> Algebraic<I>
     fails Unreadable | DegreeTooHigh | Undefined {
+  claim if read_number(text) returns form {
+    (fails Unreadable.malformed) == (form is none)
+      and (fails DegreeTooHigh)
+        == (form is some(:root(root)) and root.terms[0].power.exact() > max_degree)
+      and (fails Undefined)
+        == (form is some(:fraction(fraction)) and fraction.denominator.exact() == 0)
+  }
+
+  claim if succeeds { result.degree() <= max_degree }
+  claim if I.is_proved and succeeds and read_number(text) returns some(:root(root)) {
+    result.begins_as(root)
+  }
+
   written = read_number(text) else fail Unreadable.malformed
   match written {
-    :fraction(fraction) => {
-      if fraction.denominator.is_zero() { fail Undefined.division_by_zero }
-      quotient(fraction.numerator.value<I>(), fraction.denominator.value())
-    }
+    :fraction(fraction) => named_fraction(fraction)
     :root(root) => {
       check_degree(root.degree(), max_degree)
       named_root(root)
@@ -837,39 +846,79 @@ pub fn Algebraic.parse(text: Str, max_degree: DegreeLimit) -> Algebraic<I>
   }
 }
 
-fn named_root<I: Integral>(written: WrittenRoot) -> Algebraic<I> fails Unreadable {
+// Says that the number has the sign and the digits that were written.
+spec fn Algebraic.begins_as(self, written: WrittenRoot) -> Bool {
   is_negative = written.whole.is_negative
-  units = joined_value<I>(written.whole.magnitude, written.places)
-  scale = power(I.from_int(10), u64(written.places.digits.size))
+  scale = big.power(10, written.places.digits.size)
+  units = written.whole.magnitude.exact() * scale + written.places.exact()
+  (@versus(0, 1) < 0) == is_negative
+    and @exact().rounds_to(if is_negative { -units } else { units }, scale, :down)
+}
 
-  // Isolating every root could take far longer than the number took to calculate. The interval to
-  // search is kept rough, so that a text with many places doesn't give a number with huge bounds.
-  size = Interval {
+fn named_fraction<I: Integral>(written: WrittenFraction) -> Algebraic<I> fails Undefined {
+  if written.denominator.is_zero() { fail Undefined.division_by_zero }
+  quotient(written.numerator.value<I>(), written.denominator.value())
+}
+
+fn named_root<I: Integral>(written: WrittenRoot) -> Algebraic<I> fails Unreadable {
+  claim never (fails Unreadable.malformed)
+  claim if succeeds { result.degree() <= written.degree() }
+  claim if I.is_proved and succeeds { result.begins_as(written) }
+
+  is_negative = written.whole.is_negative
+  scale = written.places.scale<I>()
+  units = written.whole.magnitude.value<I>().mul(scale).add(written.places.value())
+
+  // Isolating every root could take far longer than the number took to calculate.
+  near = rough_interval(is_negative, units, scale)
+  var found: Algebraic<I>? = none
+  for root in roots_near(written.polynomial<I>(), near) {
+    invariant if found is some(x) { x.degree() <= written.degree() }
+    invariant if I.is_proved and found is some(x) { x.begins_as(written) }
+
+    if not root.has_digits(is_negative, units, scale) { continue }
+    if found is not none { fail Unreadable.several_roots }
+    found = root
+  }
+
+  found else fail Unreadable.no_such_root
+}
+
+// Returns an interval around all the numbers with this sign and these digits. It's rough, so that a
+// text with many places doesn't give a number with huge bounds, which would slow each later call.
+fn rough_interval<I: Integral>(is_negative: Bool, units: I, scale: I) -> Interval<I> {
+  interval = Interval {
     low: units.shl(first_precision).floor_div(scale),
     high: ceil_div(plus(units, 1).shl(first_precision), scale),
     bits: first_precision,
   }
 
-  near = if is_negative { size.neg() } else { size }
-  factors = irreducible_factors(written.polynomial<I>())
-  var roots = factors.flat_map(factor => roots_of_factor_near(factor, near))
-  roots.retain(root => root.has_digits(is_negative, units, scale))
-  if roots.size > 1 { fail Unreadable.several_roots }
-  roots.pop() else fail Unreadable.no_such_root
+  if is_negative { interval.neg() } else { interval }
 }
 
-// Leaves out the irrational roots that aren't in the interval.
-fn roots_of_factor_near<I: Integral>(
-  factor: Polynomial<I>,
-  near: Interval<I>,
-) -> List<Algebraic<I>> {
-  if factor.degree() == 1 { return [rational(factor)] }
-  isolate_roots_in(factor, near)
-    .map(interval => checked(factor, interval) else panic("it's isolated"))
+// Returns each root once, leaving out the irrational ones that aren't in the interval.
+fn roots_near<I: Integral>(polynomial: Polynomial<I>, near: Interval<I>) -> List<Algebraic<I>> {
+  claim every root in result { root.degree() <= polynomial.degree() }
+
+  irreducible_factors(polynomial).flat_map(factor => {
+    if factor.degree() == 1 { return roots_of_factor(factor) }
+    isolate_roots_in(factor, near)
+      .map(interval => checked(factor, interval) else panic("it's isolated"))
+  })
 }
 
 // Says whether the number has this sign, and its magnitude times a positive scale has this floor.
 fn Algebraic.has_digits(self, is_negative: Bool, units: I, scale: I) -> Bool {
+  spec n = units.exact_value()
+  spec d = scale.exact_value()
+  claim if I.is_proved and n >= 0 and d > 0 {
+    result
+      == ((@versus(0, 1) < 0) == is_negative
+        and @exact().rounds_to(if is_negative { -n } else { n }, d, :down))
+  } by {
+    is_one_point(@exact(), Fraction { n: 0, d: 1 }, Fraction { n, d })
+  }
+
   next = plus(units, 1)
   if is_negative {
     @sign() < 0

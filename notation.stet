@@ -24,10 +24,16 @@ pub data WrittenRoot { whole: Signed, places: Numeral, terms: List<WrittenTerm> 
 pub data WrittenTerm { coefficient: Signed, power: Numeral }
 
 // Returns the largest i128 if the degree is above that.
-pub fn WrittenRoot.degree(self) -> i128 { @terms[0].power.capped_value() }
+pub fn WrittenRoot.degree(self) -> i128 {
+  claim never panics
+
+  @terms[0].power.capped_value()
+}
 
 // This takes memory for every power, so check the degree first.
 pub fn WrittenRoot.polynomial<I: Integral>(self) -> Polynomial<I> {
+  claim result.degree() <= @degree()
+
   var coefficients = List.filled(Int(@degree()) + 1, I.from_int(0))
   for term in @terms {
     coefficients[Int(term.power.capped_value())] = term.coefficient.value()
@@ -38,6 +44,9 @@ pub fn WrittenRoot.polynomial<I: Integral>(self) -> Polynomial<I> {
 
 // Returns none if the text is malformed.
 pub fn read_number(text: Str) -> Written? {
+  claim never panics
+  claim terminates
+
   var scanner = scan.new(text)
   is_negative = scanner.eat("-")
   whole = Signed { is_negative, magnitude: try read_numeral(edit scanner) }

@@ -2,10 +2,12 @@
 // imports this file.
 
 import big { Integer, is_rounded_quotient }
-import ./algebraic { DegreeLimit, DegreeTooHigh, Real, RootIndex }
+import ./algebraic { DegreeLimit, DegreeTooHigh, Real, RootIndex, Unreadable }
 import ./factoring/factor { irreducible_factors }
 import ./integral { Integral }
 import ./interval { Interval }
+import ./notation { WrittenRoot }
+import ./numeral { Numeral }
 import ./polynomial { Polynomial }
 import ./proofs/descartes { Fraction }
 import ./reduced { Reduced }
@@ -75,6 +77,18 @@ pub fn refusal_comes_before_solving(x: Real, problem: Problem, max_degree: Degre
     :curve(curve) => _ = x.solve_curve(curve, max_degree)
     :curve_big(curve) => _ = x.solve_curve_big(curve, max_degree)
   }
+}
+
+// Text that's malformed or above the limit is refused before any of its digits are made into a big
+// integer, and before its polynomial is built.
+pub fn refusal_comes_before_converting(text: Str, max_degree: DegreeLimit) {
+  claim never uses Numeral.value except [algebraic.named_fraction, algebraic.named_root]
+  claim never uses WrittenRoot.polynomial except [algebraic.named_root]
+  claim if (fails DegreeTooHigh(_)) or (fails Unreadable.malformed) {
+    algebraic.named_fraction never called and algebraic.named_root never called
+  }
+
+  _ = Real.parse(text, max_degree)
 }
 
 pub proof fn halves_lose_nothing(x: Interval<Integer>, a: Fraction) {
