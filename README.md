@@ -43,12 +43,35 @@ fn main() {
 }
 ```
 
+What a number prints can be read back, so one program can pass its results to the next:
+
+```stet
+import local/algebraic { Real, Unreadable }
+
+const limit = 64
+
+fn main() {
+  root_2 = Real.from_int(2).sqrt(limit)
+  saved = "{root_2}"  // 1.414213... (a root of x^2 - 2)
+  Console.print("{Real.parse(saved, limit) == root_2}")  // true
+
+  typed = Real.parse("-0.2... (a root of 5x^3 + 9x^2 + 15x + 3)", limit)
+  Console.print(typed.digits(20))  // -0.22702358087138125808
+
+  // These digits were rounded, and they have to be cut off.
+  _ = Real.parse("1.414214... (a root of x^2 - 2)", limit) catch Unreadable(reason) {
+    Console.print("{reason}")  // the polynomial has no root with that sign and those digits
+  }
+}
+```
+
 demo/main.stet is a longer tour, with crossed ladders and Gauss's 17-gon.
 
 ## Calls
 | To | Call |
 |-|-|
 | Make a number | `from_int(n)`, `from_fraction(numerator, denominator)` |
+| Read one from text | `parse(text, limit)` |
 | Solve an equation | `roots(coefficients, limit)` gives each real root once, from the lowest up |
 | Solve one whose coefficients are numbers | `solve(coefficients, limit)` gives a `Solution { root, multiplicity }` for each real root, from the lowest up |
 | Solve a curve for y | `x.solve_curve(curve, limit)` gives the same |
@@ -65,6 +88,29 @@ Every list of coefficients starts with the constant term, and an empty one is 0.
 
 A call fails with `Undefined` if it divides by zero, takes an even root of a negative number, or asks for the roots of the zero polynomial. That includes a ratio of 0 to 0, and a curve whose polynomials are all 0 at your x.
 
+## Reading a number
+`parse` reads three forms, spaced just as they print, with nothing before or after. Their integers can be of any size, and have no plus sign or extra zeros in front.
+
+| Form | Rules |
+|-|-|
+| `-3` | 0 has no minus sign |
+| `22/7` | It needn't be in lowest terms, and only the numerator may have a minus sign |
+| `1.414213... (a root of x^2 - 2)` | It's the root with that sign and those digits, which are cut off at one place or more, and never rounded |
+
+Write the polynomial as one prints: highest power first, each power at most once, no zero terms, and no `1x`, `x^1` or `x^0`. It needn't be the number's own. It may start with a minus sign, and have a common factor, other factors or repeated ones, and the root may be a fraction.
+
+A call fails with the first of these that applies:
+
+| Failure | When |
+|-|-|
+| `Unreadable.malformed` | the text is in any other form |
+| `DegreeTooHigh` | the polynomial's degree is above the limit |
+| `Undefined.division_by_zero` | the denominator is 0 |
+| `Unreadable.no_such_root` | no root has that sign and those digits |
+| `Unreadable.several_roots` | different roots have them |
+
+A number prints just six places, so if another root of its polynomial has the same sign and digits, its text fails with `several_roots`. To save such a number, write more places, as in `"{x}".replace_first(x.abs().digits(6), x.abs().digits(30))`.
+
 ## The degree limit
 Degrees multiply, and the time grows with them. So each call that could raise a degree takes a limit, and fails with `DegreeTooHigh` before it starts if the polynomial that it has to build would be above that.
 
@@ -73,12 +119,13 @@ Degrees multiply, and the time grows with them. So each call that could raise a 
 | `add`, `sub`, `mul`, `div` | the product of the two degrees |
 | `root`, `sqrt` | the number's degree times the index |
 | `roots` | that of the polynomial that it's given |
+| `parse` | the highest power in the text, whatever factors its polynomial has |
 | `solve` | the equation's degree times every coefficient's, once zeros at the top are dropped. Equal coefficients each count |
 | `solve_curve` | the degree of x times the highest power of y, as the curve is written |
 
 Each result is then reduced to its minimal polynomial, so degrees fall again when terms cancel. To square a number, use `pow(2)`, which never raises its degree. Nor do `value_of` and `ratio_of`, so they take no limit, and they're much quicker than adding and multiplying step by step.
 
-As a guide, adding two square roots takes about 50 µs, a sum of seven takes 0.3 s (degree 128), the 1000th root of 2 takes about 10 s, as does an equation of degree 128 with two roots that share nearly 600 places, and a million digits of √2 take 0.6 s. At a number of degree 9, a polynomial with 30 terms takes 0.4 ms, where step by step takes 0.3 s. One with 100,000 terms takes about a second, and that grows with the square of its length. An equation whose coefficients are six different square roots takes 0.4 s (degree 320). The limit doesn't bound the size of coefficients, so if an exponent, a count of places, a polynomial's length or an integer comes from outside, limit that yourself.
+As a guide, adding two square roots takes about 50 µs, a sum of seven takes 0.3 s (degree 128), the 1000th root of 2 takes about 10 s, as does an equation of degree 128 with two roots that share nearly 600 places, and a million digits of √2 take 0.6 s. At a number of degree 9, a polynomial with 30 terms takes 0.4 ms, where step by step takes 0.3 s. One with 100,000 terms takes about a second, and that grows with the square of its length. An equation whose coefficients are six different square roots takes 0.4 s (degree 320). Reading a number back takes about as long as factoring its polynomial, which is 0.2 s for the sum of seven, and a million digits of √2 are read in 0.1 s. The limit doesn't bound the size of coefficients, so if an exponent, a count of places, a polynomial's length, an integer or a text comes from outside, limit that yourself.
 
 ## Your own integer type
 `Real` is `Algebraic<big.Integer>`. For another type, give it a line for `Integral`, and use `Algebraic<YourType>`. The line needs `from_int`, `to_int`, `decimal`, `sign`, `add`, `sub`, `mul` and `floor_div`. integral.stet describes them, along with five more that you can supply for speed, and its line for `big.Integer` is an example. Leave out `is_proved` and `exact_value`, which are only for proofs. Import the trait with `import local/algebraic/integral { Integral }`.
@@ -98,6 +145,10 @@ The proofs are for `Real`, and for calls that end without a panic. One other int
 - `ratio_of` fails exactly when `sign_of` gives 0 for its lower polynomial. `solve_curve` fails with `Undefined` exactly when `sign_of` gives 0 for all of its polynomials, unless it's refused for its degree. That `sign_of` is right is only tested.
 - `pow`, `neg`, `reciprocal`, `value_of` and `ratio_of` never raise a degree.
 - If `add`, `mul`, `neg` or `reciprocal` returns a number whose degree is above 1, its interval has the true result. `sub` and `div` do the same for the sum with `other.neg()` and the product with `other.reciprocal()`. That the true result is a root of the polynomial is only tested.
+- Checking a text's form always ends, and never panics. Which texts pass that check, and which parts it finds in them, are only tested. Given those parts:
+  - `parse` is refused for its degree exactly when the first term's power is above the limit, fails with `Undefined` exactly when the denominator is 0, and never returns a number whose degree is above the limit.
+  - Text that's malformed or above the limit hasn't had any digits made into a big integer, or its polynomial built.
+  - A number that's read from the third form has the sign and the digits that were written.
 
 **Checked on every call,** with a proof that no path skips the check:
 - A number is only made once Descartes' rule of signs shows that its interval has one root. The check itself is proved to mean that the polynomial changes sign exactly once there, and is 0 at no other fraction. That proof leaves out an irrational root at which the sign doesn't change, which an irreducible polynomial can't have.
@@ -109,6 +160,7 @@ The proofs are for `Real`, and for calls that end without a panic. One other int
 - That `from_int`, `from_fraction` and their `_big` forms make the number that they're given, and that `roots` finds each root once and in order.
 - That `value_of`, `sign_of` and `ratio_of` give the right answer, and 0 only when it truly is.
 - That `solve` and `solve_curve` find each root once and in order, with the right multiplicity, and none of a related equation. They decide that in exact integers, by Rouché's theorem (disc.stet).
+- That `parse` gives the fraction that was written, or a root of the polynomial that was written, and that it fails with `no_such_root` or `several_roots` just when it should.
 - `coefficients`, `bounds`, `to_fraction`, how a number prints, and which degree or reason a failure gives.
 - That every call ends, and doesn't panic.
 

@@ -913,9 +913,10 @@ test "the sign counts when every digit is 0" {
 
 test "digits that two roots share name neither, until there are enough places" {
   (third, tiny) = (Real.from_fraction(1, 3), root_of(2).div(whole(10).pow(9), limit))
-  x = third.add(each(tiny, tiny.neg()), limit)
+  x = each(third, third.neg(), Real.from_fraction(-1, 10_000_000))
+    .add(each(tiny, tiny.neg()), limit)
   expect Real.parse("{x}", limit) fails Unreadable.several_roots
-  expect_read_as("{x}".replace_first(x.digits(6), x.digits(9)), x)
+  expect_read_as("{x}".replace_first(x.abs().digits(6), x.abs().digits(9)), x)
 
   // The roots can be of different factors. These are √2 and 7/5.
   expect Real.parse(

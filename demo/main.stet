@@ -60,6 +60,10 @@ fn main() {
 
   print_folium_points(edge.pow(2))
 
+  // Another program could have left this text in a file.
+  saved = "{alley_width()}"
+  Console.print("The alley's width is read back as {Real.parse(saved, limit).digits(20)}")
+
   _ = edge.root(100, limit) catch DegreeTooHigh(refusal) {
     Console.print("The edge's 100th root is refused: {refusal}")
   }

@@ -12,6 +12,7 @@ test "the tour prints its exact answers" {
     "They're equal: false, and the first one's floor is 1999999",
     "The line x = 1.587401 crosses the folium at y = -2.519842... (a root of x^3 + 16)",
     "The line x = 1.587401 touches the folium at y = 1.259921... (a root of x^3 - 2)",
+    "The alley's width is read back as 1.23118572377866882996",
     "The edge's 100th root is refused: this needs a polynomial of degree 300, and max_degree is 64",
   ]
 }

@@ -12,6 +12,7 @@ cd "$scratch/importer"
 stet add "$package" local/algebraic
 rm -f src/main.tests
 cat > src/main.stet <<'END'
+import big
 import local/algebraic { Algebraic, Real }
 import local/algebraic/integral { Integral }
 
@@ -42,7 +43,14 @@ fn highest_degree<I: Integral>(x: Algebraic<I>) -> Int {
   if found.last() is some(solution) { solution.root.degree() } else { 0 }
 }
 
+fn degree_read<I: Integral>(text: Str) -> Int {
+  claim if succeeds { result <= 2 }
+
+  Algebraic<I>.parse(text, 2).degree()
+}
+
 fn main() {
+  Console.print("{degree_read<big.Integer>("22/7")} {degree_read<Wide>("22/7")}")
   Console.print("{total_degree(2)}")
   Console.print("{highest_degree(Real.from_int(2))} {highest_degree(Algebraic<Wide>.from_int(2))}")
 }

@@ -1,6 +1,6 @@
 // Runs the package on large inputs. The expected digits come from Python's decimal and mpmath.
 
-import algebraic { Real }
+import algebraic { DegreeTooHigh, Real, Unreadable }
 
 const limit = 256
 
@@ -21,7 +21,41 @@ fn sum_of_square_roots(squares: [Int]) -> Real {
   total
 }
 
+fn is_malformed(text: Str) -> Bool {
+  _ = Real.parse(text, limit) catch Unreadable(reason) { return reason == :malformed }
+  false
+}
+
+fn refused_degree(text: Str) -> i128? {
+  _ = Real.parse(text, limit) catch DegreeTooHigh(refusal) { return refusal.degree }
+  none
+}
+
+fn check_long_texts() {
+  fraction = Real.from_fraction(-7, 3).pow(200_000)
+  check("reading a fraction of 260,000 digits", Real.parse("{fraction}", 1) == fraction)
+
+  root_2 = Real.from_int(2).sqrt(limit)
+  check(
+    "reading a million places",
+    Real.parse("{root_2.digits(1_000_000)}... (a root of x^2 - 2)", 2) == root_2,
+  )
+
+  digits = "7".repeat(20_000_000)
+  text = "{digits}.{digits}... (a root of {digits}x^{digits} - {digits})"
+  check("100 MB above the limit", refused_degree(text) == i128.max_value())
+  check("100 MB that's malformed at its end", is_malformed(text.trim_suffix(")")))
+
+  terms = List.filled_by(1_000_000, i => "x^{1_000_001 - i}").join(" + ")
+  check(
+    "a million terms above the limit",
+    refused_degree("1.0... (a root of {terms})") == 1_000_001,
+  )
+}
+
 fn main() {
+  check_long_texts()
+
   two = Real.from_int(2)
   check("100,000 digits of √2", two.sqrt(limit).digits(100_000).ends_with("83770081805610147523"))
   check(
@@ -32,12 +66,14 @@ fn main() {
   var nested = Real.from_int(0)
   for _ in 0..8 { nested = nested.add(two, limit).sqrt(limit) }
   check("eight nested roots", nested.digits(30) == "1.999962350565202285313980875457")
+  check("reading eight nested roots", Real.parse("{nested}", limit) == nested)
 
   // These are the hardest polynomials to factor, since they split finely modulo every prime.
   seven = sum_of_square_roots([2, 3, 5, 7, 11, 13, 17])
   check("seven square roots' degree", seven.degree() == 128)
   check("seven square roots' digits", seven.digits(1000).ends_with("64890355016268707441"))
   check("seven square roots in reverse", seven == sum_of_square_roots([17, 13, 11, 7, 5, 3, 2]))
+  check("reading seven square roots", Real.parse("{seven}", limit) == seven)
 
   check(
     "a value of degree 128",
