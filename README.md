@@ -133,28 +133,30 @@ As a guide, adding two square roots takes about 50 µs, a sum of seven takes 0.3
 The type should have no bound, since even small calculations pass through large integers. If it has one, it must panic when it overflows, and never wrap.
 
 ## What's proved, and what isn't
-The proofs are for `Real`, and for calls that end without a panic. One other integer type is tested. To a proof, a number is the point in its interval where its polynomial changes sign, and is known by which fractions are below it (proofs/root.stet).
+In short, comparing, rounding and the degree limit are proved. That a calculation, an equation or a text gives the right number is mostly only tested.
+
+The proofs are for `Real`, and for calls that end without a panic. Using your own integer type is only tested. In the proofs, a number is the point in its interval where its polynomial changes sign (proofs/root.stet).
 
 **Proved:**
 - `compare` and `sign` give the right one of -1, 0 and 1, however close the numbers are.
-- Two numbers are `==` only if they're the same number, so closeness never counts. The same number with the same polynomial is always `==`, whatever its intervals.
-- `floor`, `ceil` and `round` give the right integer in every rounding mode, and `digits` prints the rightly rounded number of units of its last place. Writing that integer out with a point is only tested.
-- `add`, `sub`, `mul`, `div`, `sqrt`, `root`, `roots`, `solve`, `solve_curve` and their `_big` forms are refused for their degree exactly when the table above says, and never return a number whose degree is above the limit.
+- Two numbers are `==` only if they're the same number, so closeness never counts. The same number reached in two ways is `==` if both give it the same polynomial. That they always do is only tested.
+- `floor`, `ceil`, `round` and `digits` round correctly, in every mode and to the last place. Writing the rounded value out as text is only tested.
+- `add`, `sub`, `mul`, `div`, `sqrt`, `root`, `roots`, `solve`, `solve_curve` and their `_big` forms are refused for their degree exactly when the degree that they'd build (see the table above) is over the limit, and never return a number whose degree is above the limit.
 - A call that's refused for its degree hasn't begun to build its resultant, or to factor anything, and a refused `solve_curve` hasn't put x into any polynomial. A refused `add`, `sub`, `mul`, `div`, `sqrt` or `root` hasn't added, subtracted, multiplied or divided any big integers.
 - `from_fraction`, `from_fraction_big`, `div`, `reciprocal`, `pow`, `sqrt`, `root`, `roots`, `roots_big` and `solve` fail with `Undefined` exactly when they have no answer, unless they're refused for their degree.
 - `ratio_of` fails exactly when `sign_of` gives 0 for its lower polynomial. `solve_curve` fails with `Undefined` exactly when `sign_of` gives 0 for all of its polynomials, unless it's refused for its degree. That `sign_of` is right is only tested.
 - `pow`, `neg`, `reciprocal`, `value_of` and `ratio_of` never raise a degree.
-- If `add`, `mul`, `neg` or `reciprocal` returns a number whose degree is above 1, its interval has the true result. `sub` and `div` do the same for the sum with `other.neg()` and the product with `other.reciprocal()`. That the true result is a root of the polynomial is only tested.
-- Checking a text's form always ends, and never panics. Which texts pass that check, and which parts it finds in them, are only tested. Given those parts:
-  - `parse` is refused for its degree exactly when the first term's power is above the limit, fails with `Undefined` exactly when the denominator is 0, and never returns a number whose degree is above the limit.
-  - Text that's malformed or above the limit hasn't had any digits made into a big integer, or its polynomial built.
-  - A number that's read from the third form has the sign and the digits that were written.
+- If `add`, `mul`, `neg` or `reciprocal` returns a number whose degree is above 1, the true result is somewhere in that number's interval. The same goes for `sub` and `div`, provided that `neg` and `reciprocal` are right. The proof puts no bound on the interval's width, so only tests show that the number equals the true result.
+- The first step of `parse`, which checks a text's form, always ends and never panics. That it accepts the right texts, and picks out their signs, digits and terms correctly, is only tested. Provided that it does:
+  - `parse` is refused for its degree exactly when the highest power is above the limit, fails with `Undefined` exactly when the denominator is 0, and never returns a number whose degree is above the limit.
+  - Text that's malformed or above the limit is refused before any of its digits are made into a big integer, and before its polynomial is built.
+  - A number that's read from a text like `1.414213... (a root of x^2 - 2)` has the sign and the digits that were written.
 
 **Checked on every call,** with a proof that no path skips the check:
-- A number is only made once Descartes' rule of signs shows that its interval has one root. The check itself is proved to mean that the polynomial changes sign exactly once there, and is 0 at no other fraction. That proof leaves out an irrational root at which the sign doesn't change, which an irreducible polynomial can't have.
+- A number is only made once Descartes' rule of signs shows that its interval has one root. Passing that check is proved to mean that the polynomial changes sign exactly once there, and that no other fraction there is a root. The proof leaves out an irrational root where the polynomial only touches 0, which a minimal polynomial can't have.
 
 **Only tested:**
-- Factoring, and so that each polynomial is irreducible, and that the same number always gets the same one. If it didn't, `==` would be false for equal numbers and `compare` would never end. The tests use polynomials whose factors are known, up to degree 262, and give the lattice the worst errors that it has to allow.
+- That each number's polynomial is minimal, with no factor left to remove, and that the same number always gets the same one. If equal numbers got different ones, `==` would be false and `compare` would never end. The tests use polynomials whose factors are known, up to degree 262, and try the worst rounding errors that factoring has to allow for.
 - That arithmetic has the right polynomial, which takes resultants and the choice among their factors, and that a result which is a fraction is right.
 - That `abs`, `pow`, `sqrt` and `root` give the right number.
 - That `from_int`, `from_fraction` and their `_big` forms make the number that they're given, and that `roots` finds each root once and in order.
