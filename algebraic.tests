@@ -977,6 +977,13 @@ test "every place counts, and many places don't give a number larger bounds" {
   ) fails Unreadable.no_such_root
 }
 
+test "two very close roots near 10^-300 don't hold up a text with other digits" {
+  root_of_it = "... (a root of x^64 - 2{"0".repeat(600)}x^2 + 4{"0".repeat(300)}x - 2)"
+  expect Real.parse("0.500000{root_of_it}", limit) fails Unreadable.no_such_root
+  expect Real.parse("4811435601.283440{root_of_it}", limit).degree() == 64
+  expect Real.parse("0.001000{root_of_it}", limit) fails Unreadable.no_such_root
+}
+
 fn refused_degree(text: Str) -> i128 {
   _ = Real.parse(text, limit) catch DegreeTooHigh(refusal) { return refusal.degree }
   panic("it wasn't refused")
