@@ -1,5 +1,5 @@
 import big
-import ./helpers { Basic, Small, Terms, int, poly }
+import ./helpers { Basic, Capped, Small, Terms, int, poly }
 import ./sturm { count_all_roots, count_roots, sign_at }
 
 const limit = 64
@@ -982,6 +982,34 @@ test "two very close roots near 10^-300 don't hold up a text with other digits" 
   expect Real.parse("0.500000{root_of_it}", limit) fails Unreadable.no_such_root
   expect Real.parse("4811435601.283440{root_of_it}", limit).degree() == 64
   expect Real.parse("0.001000{root_of_it}", limit) fails Unreadable.no_such_root
+}
+
+// Two roots that share over 500 places, and are 10^-63 above a number of thousandths. Telling them
+// apart, or from a complex pair, takes integers of 30,000 bits.
+data Crowd { thousandths: i16, is_real: Bool }
+
+// With u for the distance from there in thousandths, this is u^16 ± 2(10^60 u - 1)^2 (3u - 1). It
+// has one more root just beside u = 1/3, and the rest are far away.
+fn Crowd.polynomial(self) -> Polynomial<big.Integer> {
+  u = poly([-Int(@thousandths), 1_000])
+  near = u.times(int(10).pow(60)).sub(poly([1]))
+  third = u.times(int(3)).sub(poly([1]))
+  twice = poly([if @is_real { 2 } else { -2 }])
+  helpers.product(List.filled(16, u)).add(helpers.product([twice, near, near, third]))
+}
+
+test "close roots cost nothing unless they have the written digits" (crowd: Crowd, step: Small) {
+  // The digits are this many millionths from the crowd's own.
+  offset = each(0, 333, -2_000) + step
+  if offset == 0 { return }
+
+  middle = Real.from_fraction(2 * (1_000 * Int(crowd.thousandths) + offset) + 1, 2_000_000)
+  text = "{signed_digits(middle, 6)}... (a root of {crowd.polynomial()})"
+  if offset == 333 {
+    expect Algebraic<Capped>.parse(text, limit).digits(6) == middle.digits(6)
+  } else {
+    expect Algebraic<Capped>.parse(text, limit) fails Unreadable.no_such_root
+  }
 }
 
 fn refused_degree(text: Str) -> i128 {

@@ -53,6 +53,23 @@ pub Metered is Integral {
   }
 }
 
+// An integer that overflows above 16,000 bits, for a test that a whole call needs none so long.
+pub data Capped { inner: Integer } where inner.magnitude.bit_length() <= 16_000
+
+pub Capped is Integral {
+  fn from_int(n: Int) -> Capped { Capped { inner: int(n) } }
+  fn to_int(self) -> Int? { @inner.to_int() }
+  fn decimal(self) -> Text { @inner.decimal() }
+  fn sign(self) -> Int { @inner.sign() }
+  fn add(self, other: Capped) -> Capped { Capped { inner: @inner.add(other.inner) } }
+  fn sub(self, other: Capped) -> Capped { Capped { inner: @inner.sub(other.inner) } }
+  fn mul(self, other: Capped) -> Capped { Capped { inner: @inner.mul(other.inner) } }
+  fn bit_length(self) -> Size { @inner.magnitude.bit_length() }
+  fn floor_div(self, divisor: Capped) -> Capped {
+    Capped { inner: @inner.floor_div(divisor.inner) }
+  }
+}
+
 // A coefficient or a point that's small enough for generated values to coincide often.
 pub type Small = Int where -9 <= it <= 9
 
