@@ -3,11 +3,12 @@
 pub module
 
 import big { Integer }
+import ./cell { Cell }
 import ./disc { Disc }
 import ./factoring/factor { irreducible_factors }
-import ./integral { Integral, ceil_div, floor_root, negated, plus, power, power_of_two }
+import ./integral { Integral, floor_root, negated, plus, power, power_of_two }
 import ./interval { Interval }
-import ./isolate { isolate_roots, isolate_roots_in, isolates, most_roots }
+import ./isolate { isolate_roots, isolates, most_roots }
 import ./narrow { narrow }
 import ./notation { WrittenFraction, WrittenRoot, read_number }
 import ./polynomial { Polynomial }
@@ -869,10 +870,9 @@ fn named_root<I: Integral>(written: WrittenRoot) -> Algebraic<I> fails Unreadabl
   scale = written.places.scale<I>()
   units = written.whole.magnitude.value<I>().mul(scale).add(written.places.value())
 
-  // Isolating every root could take far longer than the number took to calculate.
-  near = rough_interval(is_negative, units, scale)
+  cell = Cell { low: if is_negative { negated(plus(units, 1)) } else { units }, scale }
   var found: Algebraic<I>? = none
-  for root in roots_near(written.polynomial<I>(), near) {
+  for root in roots_near(written.polynomial<I>(), cell) {
     invariant if found is some(x) { x.degree() <= written.degree() }
     invariant if I.is_proved and found is some(x) { x.begins_as(written) }
 
@@ -884,25 +884,13 @@ fn named_root<I: Integral>(written: WrittenRoot) -> Algebraic<I> fails Unreadabl
   found else fail Unreadable.no_such_root
 }
 
-// Returns an interval around all the numbers with this sign and these digits. It's rough, so that a
-// text with many places doesn't give a number with huge bounds, which would slow each later call.
-fn rough_interval<I: Integral>(is_negative: Bool, units: I, scale: I) -> Interval<I> {
-  interval = Interval {
-    low: units.shl(first_precision).floor_div(scale),
-    high: ceil_div(plus(units, 1).shl(first_precision), scale),
-    bits: first_precision,
-  }
-
-  if is_negative { interval.neg() } else { interval }
-}
-
-// Returns each root once, leaving out the irrational ones that aren't in the interval.
-fn roots_near<I: Integral>(polynomial: Polynomial<I>, near: Interval<I>) -> List<Algebraic<I>> {
+// Returns each root once, leaving out the irrational ones that aren't in or beside the cell.
+fn roots_near<I: Integral>(polynomial: Polynomial<I>, cell: Cell<I>) -> List<Algebraic<I>> {
   claim every root in result { root.degree() <= polynomial.degree() }
 
   irreducible_factors(polynomial).flat_map(factor => {
     if factor.degree() == 1 { return roots_of_factor(factor) }
-    isolate_roots_in(factor, near)
+    cell.isolate_roots(factor)
       .map(interval => checked(factor, interval) else panic("it's isolated"))
   })
 }

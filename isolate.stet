@@ -120,10 +120,13 @@ pub fn isolate_roots_in<I: Integral>(
   polynomial: Polynomial<I>,
   interval: Interval<I>,
 ) -> List<Interval<I>> {
-  // Far beyond every root, the rule of signs would need huge integers to find nothing.
+  if is_beyond_roots(polynomial, interval) { [] } else { subdivide(polynomial, interval) }
+}
+
+// Far beyond every root, the rule of signs would need huge integers to find nothing.
+pub fn is_beyond_roots<I: Integral>(polynomial: Polynomial<I>, interval: Interval<I>) -> Bool {
   bound = root_bound(polynomial).shl(interval.bits)
-  if interval.low.compare(bound) >= 0 or interval.high.compare(negated(bound)) <= 0 { return [] }
-  subdivide(polynomial, interval)
+  interval.low.compare(bound) >= 0 or interval.high.compare(negated(bound)) <= 0
 }
 
 fn subdivide<I: Integral>(polynomial: Polynomial<I>, whole: Interval<I>) -> List<Interval<I>> {

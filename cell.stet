@@ -1,0 +1,64 @@
+// Finds the roots that begin with some digits, without telling apart any that don't. That could
+// take far longer, if two of them are very close.
+
+import ./integral { Integral, ceil_div, plus }
+import ./interval { Interval }
+import ./isolate { is_beyond_roots, isolate_roots_in, isolates, most_roots }
+import ./polynomial { Polynomial, stretch }
+
+// The numbers between low / scale and (low + 1) / scale. If the scale is a power of ten, they're
+// those that have one sign and the same digits to that place.
+pub data Cell<I: Integral> { low: I, scale: I }
+
+// Returns an interval around each root in the cell, or around one root that may be just outside it.
+// The polynomial mustn't have a repeated root, or a rational one.
+pub fn Cell.isolate_roots(self, polynomial: Polynomial<I>) -> List<Interval<I>> {
+  // A rough interval is usually enough. It's quicker to search if the cell has many places, and it
+  // doesn't give the number huge bounds, which would slow each later call.
+  var bits = 8
+  while bits < @scale.bit_length() {
+    rough = @rounded_out(bits)
+    if is_beyond_roots(polynomial, rough) { return [] }
+
+    count = most_roots(polynomial, rough)
+    if count <= 1 { return List.filled(count, rough) }
+    bits *= 2
+  }
+
+  isolate_roots_in(@magnify(polynomial), @magnified()).map(part => @shrink(polynomial, part))
+}
+
+fn Cell.rounded_out(self, bits: Size) -> Interval<I> {
+  Interval {
+    low: @low.shl(bits).floor_div(@scale),
+    high: ceil_div(plus(@low, 1).shl(bits), @scale),
+    bits,
+  }
+}
+
+// The cell's ends aren't binary fractions, so to search just the cell, everything is multiplied by
+// the scale.
+fn Cell.magnified(self) -> Interval<I> { Interval { low: @low, high: plus(@low, 1), bits: 0 } }
+
+// Returns the polynomial whose roots are these times the scale.
+fn Cell.magnify(self, polynomial: Polynomial<I>) -> Polynomial<I> {
+  var from_top = polynomial.coefficients.reversed()
+  stretch(edit from_top, @scale)
+  Polynomial.new(from_top.reversed())
+}
+
+// Divides an interval around a magnified root by the scale. Its ends are rounded inward, so that it
+// gains no root, and finely enough that it keeps its own.
+fn Cell.shrink(self, polynomial: Polynomial<I>, part: Interval<I>) -> Interval<I> {
+  var bits = @scale.bit_length() + 2
+  loop {
+    inner = Interval {
+      low: ceil_div(part.low.shl(bits), @scale),
+      high: part.high.shl(bits).floor_div(@scale),
+      bits: part.bits + bits,
+    }
+
+    if isolates(polynomial, inner) { return inner }
+    bits *= 2
+  }
+}
