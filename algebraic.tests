@@ -911,6 +911,53 @@ test "the sign counts when every digit is 0" {
   expect Real.parse("-0.0... (a root of x)", limit) fails Unreadable.no_such_root
 }
 
+// Expects the number to print as a text that reads back, with either integer type.
+fn expect_printed(x: Real, digits: Str) {
+  text = "{x}"
+  expect text == "{digits}... (a root of {x.polynomial})"
+  expect_read_as(text, x, x.degree())
+
+  basic = Algebraic<Basic>.parse(text, x.degree())
+  expect basic == with_basic(x) and "{basic}" == text
+}
+
+test "a small number prints enough places to tell it from the others of its polynomial" {
+  (sum, difference) = (root_of(3).add(root_of(2), limit), root_of(3).sub(root_of(2), limit))
+  small = sum.div(whole(10).pow(7), limit)
+  expect "{small}"
+    == "0.0000003... (a root of 10000000000000000000000000000x^4 - 1000000000000000x^2 + 1)"
+  expect_printed(small, "0.0000003")
+  expect_printed(small.neg(), "-0.0000003")
+  expect_printed(difference.div(whole(10).pow(7), limit), "0.0000000")
+  expect_printed(sum.div(whole(10).pow(40), limit), "0.{"0".repeat(39)}3")
+}
+
+test "close roots print up to the first place where they differ" {
+  roots = Real.roots([-2, 1_200, -180_000, 0, 0, 1], limit)
+  expect roots.size == 3
+  for i, digits in ["0.003333331", "0.003333334", "56.459939"] { expect_printed(roots[i], digits) }
+  expect Real.parse(
+    "0.003333... (a root of x^5 - 180000x^2 + 1200x - 2)",
+    limit,
+  ) fails Unreadable.several_roots
+
+  (third, tiny) = (Real.from_fraction(1, 3), root_of(2).div(whole(10).pow(9), limit))
+  expect "{third.add(tiny, limit)}"
+    == "0.333333334... (a root of 4500000000000000000x^2 - 3000000000000000000x + 499999999999999991)"
+  expect_printed(third.add(tiny, limit), "0.333333334")
+  expect_printed(third.sub(tiny, limit), "0.333333331")
+}
+
+test "six places are enough if a close root has another sign or other digits" {
+  expect "{root_of(2).div(whole(10).pow(7), limit)}"
+    == "0.000000... (a root of 50000000000000x^2 - 1)"
+  expect_printed(root_of(2).div(whole(10).pow(7), limit), "0.000000")
+
+  (half, tiny) = (Real.from_fraction(1, 2), root_of(2).div(whole(10).pow(9), limit))
+  expect_printed(half.add(tiny, limit), "0.500000")
+  expect_printed(half.sub(tiny, limit), "0.499999")
+}
+
 test "digits that two roots share name neither, until there are enough places" {
   (third, tiny) = (Real.from_fraction(1, 3), root_of(2).div(whole(10).pow(9), limit))
   x = each(third, third.neg(), Real.from_fraction(-1, 10_000_000))
