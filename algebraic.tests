@@ -975,14 +975,9 @@ test "digits that two roots share name neither, until there are enough places" {
 }
 
 test "a number is read back from what it prints, with either integer type" (a: Sample, b: Sample) {
-  // A tiny number often prints the same as another root of its polynomial.
+  // A tiny number often has the same six places as another root of its polynomial.
   x = a.number().add(b.number(), limit).div(whole(each(1, 1_000_000)), limit)
   text = "{x}"
-  if Real.roots_big(x.coefficients(), limit).count(root => "{root}" == text) > 1 {
-    expect Real.parse(text, limit) fails Unreadable.several_roots
-    return
-  }
-
   expect_read_as(text, x, x.degree())
   expect Algebraic<Basic>.parse(text, limit) == with_basic(x)
 }
@@ -991,6 +986,39 @@ test "a number is read back from what it prints, with either integer type" (a: S
 fn signed_digits(x: Real, places: Size) -> Text {
   sign = if x.sign() < 0 { "-" } else { "" }
   "{sign}{x.abs().digits(places)}"
+}
+
+// The rule for printing, tried a place at a time against all of a polynomial's roots.
+fn fewest_digits(x: Real, roots: [Real]) -> Text {
+  var places = 6
+  while roots.count(root => signed_digits(root, places) == signed_digits(x, places)) > 1 {
+    places += 1
+  }
+
+  signed_digits(x, places)
+}
+
+type MiddleTerms = List<Small> where 1 <= it.size <= 3
+type Shrinking = Int where 0 <= it <= 24
+
+test "each root prints the fewest places that no other has, however it was reached" (
+  constant: Small,
+  terms: MiddleTerms,
+  sixths: Small,
+  places: Shrinking,
+) {
+  // The roots gather around a point where the digits change, or one where they don't. With the
+  // second factor, they're in pairs that are closer still.
+  (center, scale) = (Real.from_fraction(sixths, 6), whole(10).pow(-places))
+  factor = each(whole(1), whole(1).add(root_of(2).div(whole(3_000), limit), limit))
+  for shape in Real.roots_big(helpers.irreducible(constant, terms, 0).coefficients, limit) {
+    x = shape.mul(factor, limit).mul(scale, limit).add(center, limit)
+    roots = Real.roots_big(x.coefficients(), limit)
+    expected = "{fewest_digits(x, roots)}... (a root of {x.polynomial})"
+    expect "{x}" == expected
+    expect_read_as(expected, x, x.degree())
+    for root in roots { expect ("{root}" == expected) == (root == x) }
+  }
 }
 
 test "a text names a root just when no other has its sign and digits" (left: Terms, right: Short) {
