@@ -109,7 +109,7 @@ A call fails with the first of these that applies:
 | `Unreadable.no_such_root` | no root has that sign and those digits |
 | `Unreadable.several_roots` | different roots have them |
 
-A number prints just six places, so if another root of its polynomial has the same sign and digits, its text fails with `several_roots`. To save such a number, write more places, as in `"{x}".replace_first(x.abs().digits(6), x.abs().digits(30))`.
+An irrational number prints the fewest places, six or more, at which no other real root of its polynomial has the same sign and digits. So (√2 + √3) / 10^7 begins `0.0000003...`, since (√3 - √2) / 10^7 has the same polynomial and begins `0.0000000...`. Whatever a number prints reads back as that number, under any limit that allows its degree, and two numbers print the same only if they're equal.
 
 ## The degree limit
 Degrees multiply, and the time grows with them. So each call that could raise a degree takes a limit, and fails with `DegreeTooHigh` before it starts if the polynomial that it has to build would be above that.
@@ -163,7 +163,8 @@ The proofs are for `Real`, and for calls that end without a panic. Using your ow
 - That `value_of`, `sign_of` and `ratio_of` give the right answer, and 0 only when it truly is.
 - That `solve` and `solve_curve` find each root once and in order, with the right multiplicity, and none of a related equation. They decide that in exact integers, by Rouché's theorem (disc.stet).
 - That `parse` gives the fraction that was written, or a root of the polynomial that was written, and that it fails with `no_such_root` or `several_roots` just when it should.
-- `coefficients`, `bounds`, `to_fraction`, how a number prints, and which degree or reason a failure gives.
+- How a number prints, that it has the fewest places that it needs, and that its text reads back as the same number.
+- `coefficients`, `bounds`, `to_fraction`, and which degree or reason a failure gives.
 - That every call ends, and doesn't panic.
 
 The tests compare with Sturm's theorem, Sylvester's determinant, integer square roots, step-by-step arithmetic, equations whose factors are known, known identities and digits from Python.

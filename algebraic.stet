@@ -16,7 +16,7 @@ import ./proofs/descartes { Fraction }
 import ./proofs/root { Root, floor_gives_rounding, floors_give_order, is_one_point, same_if_inside }
 import ./reduced { Reduced }
 import ./resultant { Term }
-import ./rounding { rounds_up, with_point }
+import ./rounding { cut_off, rounds_up, with_point }
 
 // The one root that a polynomial has in an interval. The polynomial is primitive and irreducible,
 // so it's the number's minimal polynomial, and equal numbers have the same one.
@@ -760,7 +760,8 @@ pub fn Algebraic.digits(self, places: Size, rounding: Round = :down) -> Text {
   with_point(@round_times(power(I.from_int(10), u64(places)), rounding), places)
 }
 
-// Prints as "-3", "22/7" or "1.414213... (a root of x^2 - 2)".
+// Prints as "-3", "22/7" or "1.414213... (a root of x^2 - 2)". It has more than six places if it
+// needs them to be told from another root, so `parse` always reads it back.
 pub Algebraic<I: Integral> is Shown {
   fn text(self) -> Text {
     if @to_fraction() is some((numerator, denominator)) {
@@ -768,9 +769,42 @@ pub Algebraic<I: Integral> is Shown {
       return "{numerator.decimal()}{below}"
     }
 
-    sign = if @sign() < 0 { "-" } else { "" }
-    "{sign}{@digits(6).trim_prefix("-")}... (a root of {@polynomial})"
+    "{@printed_digits()}... (a root of {@polynomial})"
   }
+}
+
+const fewest_places = 6
+
+// Returns an irrational number's sign and digits, up to the first place at which no other root of
+// its polynomial has the same.
+fn Algebraic.printed_digits(self) -> Text {
+  cell = @cell(fewest_places)
+  var digits = cut_off(cell.low, fewest_places)
+  if cell.is_inside(@interval) or cell.most_roots(@polynomial) == 1 { return digits }
+
+  for other in roots_of_factor_near(@polynomial, cell) {
+    if other == self { continue }
+    needed = @digits_unlike(other)
+    if needed.size > digits.size { digits = needed }
+  }
+
+  digits
+}
+
+// Returns the sign and digits up to the first that differs from another irrational number's.
+fn Algebraic.digits_unlike(self, other: Algebraic<I>) -> Text {
+  var places = fewest_places
+  loop {
+    own = cut_off(@cell(places).low, places)
+    shared = own.common_prefix(cut_off(other.cell(places).low, places))
+    if shared.size < own.size { return own[..shared.size + 1] }
+    places *= 2
+  }
+}
+
+fn Algebraic.cell(self, places: Size) -> Cell<I> {
+  scale = power(I.from_int(10), u64(places))
+  Cell { low: @floor_times(scale), scale }
 }
 
 // Rounds the number times a positive scale.
@@ -888,11 +922,14 @@ fn named_root<I: Integral>(written: WrittenRoot) -> Algebraic<I> fails Unreadabl
 fn roots_near<I: Integral>(polynomial: Polynomial<I>, cell: Cell<I>) -> List<Algebraic<I>> {
   claim every root in result { root.degree() <= polynomial.degree() }
 
-  irreducible_factors(polynomial).flat_map(factor => {
-    if factor.degree() == 1 { return roots_of_factor(factor) }
-    cell.isolate_roots(factor)
-      .map(interval => checked(factor, interval) else panic("it's isolated"))
-  })
+  irreducible_factors(polynomial).flat_map(factor => roots_of_factor_near(factor, cell))
+}
+
+fn roots_of_factor_near<I: Integral>(factor: Polynomial<I>, cell: Cell<I>) -> List<Algebraic<I>> {
+  claim every root in result { root.degree() == factor.degree() }
+
+  if factor.degree() == 1 { return [rational(factor)] }
+  cell.isolate_roots(factor).map(interval => checked(factor, interval) else panic("it's isolated"))
 }
 
 // Says whether the number has this sign, and its magnitude times a positive scale has this floor.

@@ -962,8 +962,9 @@ test "digits that two roots share name neither, until there are enough places" {
   (third, tiny) = (Real.from_fraction(1, 3), root_of(2).div(whole(10).pow(9), limit))
   x = each(third, third.neg(), Real.from_fraction(-1, 10_000_000))
     .add(each(tiny, tiny.neg()), limit)
-  expect Real.parse("{x}", limit) fails Unreadable.several_roots
-  expect_read_as("{x}".replace_first(x.abs().digits(6), x.abs().digits(9)), x)
+  root_of_it = "... (a root of {x.polynomial})"
+  expect Real.parse("{signed_digits(x, 6)}{root_of_it}", limit) fails Unreadable.several_roots
+  expect_read_as("{signed_digits(x, 9)}{root_of_it}", x)
 
   // The roots can be of different factors. These are √2 and 7/5.
   expect Real.parse(
@@ -1019,6 +1020,18 @@ test "each root prints the fewest places that no other has, however it was reach
     expect_read_as(expected, x, x.degree())
     for root in roots { expect ("{root}" == expected) == (root == x) }
   }
+}
+
+test "roots that share thousands of places print up to the first that differs" {
+  (third, tiny) = (Real.from_fraction(1, 3), root_of(2).div(whole(10).pow(3_000), limit))
+  expect_read_as("{third.add(tiny, limit)}", third.add(tiny, limit))
+  expect "{third.add(tiny, limit)}".starts_with("0.{"3".repeat(2_999)}4...")
+  expect "{tiny.sub(third, limit)}".starts_with("-0.{"3".repeat(2_999)}1...")
+}
+
+test "complex roots with the same digits add no places" {
+  tiny = whole(2).root(each(3, 7), limit).div(whole(10).pow(20), limit)
+  expect_printed(Real.from_fraction(1, 3).add(tiny, limit), "0.333333")
 }
 
 test "a text names a root just when no other has its sign and digits" (left: Terms, right: Short) {
@@ -1081,7 +1094,7 @@ test "close roots cost nothing unless they have the written digits" (crowd: Crow
   middle = Real.from_fraction(2 * (1_000 * Int(crowd.thousandths) + offset) + 1, 2_000_000)
   text = "{signed_digits(middle, 6)}... (a root of {crowd.polynomial()})"
   if offset == 333 {
-    expect Algebraic<Capped>.parse(text, limit).digits(6) == middle.digits(6)
+    expect "{Algebraic<Capped>.parse(text, limit)}".starts_with("{middle.digits(6)}...")
   } else {
     expect Algebraic<Capped>.parse(text, limit) fails Unreadable.no_such_root
   }

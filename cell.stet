@@ -10,6 +10,16 @@ import ./polynomial { Polynomial, stretch }
 // those that have one sign and the same digits to that place.
 pub data Cell<I: Integral> { low: I, scale: I }
 
+pub fn Cell.is_inside(self, interval: Interval<I>) -> Bool {
+  rough = @rounded_out(interval.bits)
+  rough.low.compare(interval.low) >= 0 and rough.high.compare(interval.high) <= 0
+}
+
+// Returns an upper bound on the number of roots in the cell, which is exact if it's 0 or 1.
+pub fn Cell.most_roots(self, polynomial: Polynomial<I>) -> Size {
+  most_roots(@magnify(polynomial), @magnified())
+}
+
 // Returns an interval around each root in the cell, or around one root that may be just outside it.
 // The polynomial mustn't have a repeated root, or a rational one.
 pub fn Cell.isolate_roots(self, polynomial: Polynomial<I>) -> List<Interval<I>> {

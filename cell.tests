@@ -34,6 +34,13 @@ test "each root in a cell gets its own interval" (constant: Small, terms: Terms,
   }
 }
 
+test "a cell is inside an interval just when both its ends are" {
+  (low, start, width) = (each(-11..11), each(-4..4), each(1, 2))
+  interval = Interval { low: int(start), high: int(start + width), bits: 2 }
+  expect Cell { low: int(low), scale: int(10) }.is_inside(interval)
+    == (4 * low >= 10 * start and 4 * (low + 1) <= 10 * (start + width))
+}
+
 test "a cell far beyond every root is refused without a search" {
   // The rule of signs would need integers of 200 million digits here.
   p = poly([-2].list() + List.filled(1_999, 0) + [1])
