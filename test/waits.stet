@@ -2,6 +2,7 @@
 // what the call should take, so a busy machine doesn't fail it.
 
 import algebraic { Real }
+import random
 import tasks
 
 type WrongAnswer { name: Text }
@@ -34,4 +35,42 @@ fn check_deposits() {
   })
 }
 
-fn main() { check_deposits() }
+// Draws a rate for one of a few hundred periods in a year.
+fn draw_rate(edit rng: random.Rng) -> Real {
+  periods = 200 + rng.below(166)
+  Real.from_fraction(10_001 + rng.below(2_000), 10_000).root(periods, periods)
+}
+
+// Draws one to two years of deposits and withdrawals.
+fn draw_amounts(edit rng: random.Rng, rate: Real) -> List<Int> {
+  List.filled_by(rate.degree() + rng.below(rate.degree()), _ => rng.below(2_000) - 500)
+}
+
+// Returns a fraction with the same first 40 places, at which any call is quick and takes no
+// resultant.
+fn nearly(x: Real) -> Real {
+  Real.parse("{x.digits(40).replace(".", "")}/1{"0".repeat(40)}", 1)
+}
+
+fn check_drawn_values(edit rng: random.Rng) {
+  for _ in 0..3 {
+    rate = draw_rate(edit rng)
+    amounts = draw_amounts(edit rng, rate)
+    check("{amounts.size} amounts at degree {rate.degree()}", 30s, () => {
+      rate.value_of(amounts).digits(20) == nearly(rate).value_of(amounts).digits(20)
+    })
+  }
+
+  // Every coefficient of this number's polynomial is in use, where a rate's has just two.
+  dense = Real.from_int(2).root(200, 200).sub(Real.from_int(1), 200)
+  amounts = List.filled_by(100, _ => rng.below(2_000) - 500)
+  check("100 amounts at a dense polynomial's root", 30s, () => {
+    dense.value_of(amounts).digits(20) == nearly(dense).value_of(amounts).digits(20)
+  })
+}
+
+fn main() {
+  var rng = random.new(1)
+  check_drawn_values(edit rng)
+  check_deposits()
+}
