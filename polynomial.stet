@@ -3,6 +3,7 @@
 import big
 import ./integral { Integral, centered_mod, exact_values, magnitude, negated, power_of_two }
 import ./proofs/substitution { evaluate, stretched }
+import ./word { square_free_modulo }
 
 // The coefficients start with the constant term. The last one isn't 0, so the zero polynomial has
 // none.
@@ -164,8 +165,15 @@ pub fn Polynomial.square_free(self) -> Polynomial<I> {
 
   whole = @primitive()
   if whole.degree() <= 1 { return whole }
+
+  // A repeated factor would show modulo a prime too. Most polynomials have none, and their gcd
+  // would take integers as long as all their coefficients put together.
+  if square_free_modulo(whole, trial_prime) is not none { return whole }
   whole.exact_div(gcd(whole, whole.derivative())) else panic("a gcd divides its arguments")
 }
+
+// This is large enough that it seldom gives a polynomial a repeated factor by chance.
+const trial_prime = 1_000_003
 
 // Returns the primitive greatest common divisor, by the method of Char, Geddes and Gonnet. It takes
 // the gcd of the two values at a large integer, and reads its digits as coefficients. At a base of

@@ -3,6 +3,7 @@
 import random
 import ../integral { Integral }
 import ../polynomial { Polynomial }
+import ../word { Word, square_free_modulo }
 import ./modular { Modular, next_prime }
 
 // The factors are monic, all different, and can't be factored further modulo the prime.
@@ -38,14 +39,7 @@ fn Attempt.factor_count(self) -> Int {
 
 // Returns none if the prime lowers the polynomial's degree, or gives it a repeated factor.
 fn attempt<I: Integral>(polynomial: Polynomial<I>, prime: Int) -> Attempt? {
-  reduced = Modular { modulus: I.from_int(prime) }.reduce(polynomial)
-  if reduced.degree() < polynomial.degree() { return none }
-
-  field = Modular { modulus: Word { value: prime } }
-  words =
-    reduced.coefficients.map(c => Word { value: c.to_int() else panic("it's below the prime") })
-  monic = field.monic(Polynomial.new(words))
-  if field.gcd(monic, monic.derivative()).degree() > 0 { return none }
+  monic = try square_free_modulo(polynomial, prime)
   Attempt { prime, groups: group_by_degree(monic, prime) }
 }
 
@@ -98,18 +92,4 @@ fn separate(group: Group, prime: Int) -> List<Polynomial<Word>> {
   }
 
   factors
-}
-
-// The numbers here stay near degree * prime^2, so they don't need the user's slower type.
-data Word { value: Int }
-
-Word is Integral {
-  fn from_int(n: Int) -> Word { Word { value: n } }
-  fn to_int(self) -> Int? { @value }
-  fn decimal(self) -> Text { "{@value}" }
-  fn sign(self) -> Int { @value.sign() }
-  fn add(self, other: Word) -> Word { Word { value: @value + other.value } }
-  fn sub(self, other: Word) -> Word { Word { value: @value - other.value } }
-  fn mul(self, other: Word) -> Word { Word { value: @value * other.value } }
-  fn floor_div(self, divisor: Word) -> Word { Word { value: @value.floor_div(divisor.value) } }
 }
