@@ -510,6 +510,18 @@ test "a value is right for coefficients of any size" (a: Sample, terms: WideTerm
 
 type WideTerms = List<Int> where it.size <= 10
 
+test "a value at a high degree is the one reached step by step, with either integer type" (
+  constant: Small,
+  factor: Small,
+  exponent: u8,
+) {
+  x = Real.from_fraction(21, 20).root(each(17, 24), limit).sub(whole(each(0, 1)), limit)
+  terms: List<Int> = [constant].list() + List.filled(exponent % 60, 0) + [factor]
+  expected = x.pow(terms.size - 1).mul(whole(factor), limit).add(whole(constant), limit)
+  expect x.value_of(terms) == expected
+  expect "{Algebraic<Basic>.parse("{x}", limit).value_of(terms)}" == "{expected}"
+}
+
 test "a tiny value never counts as 0" {
   // At √2, (1 - x)^792 is below 10^-300.
   var p = poly([1])

@@ -15,6 +15,8 @@ pub fn Residues.new(denominator: I, highest_count: Int, bits: Size) -> Residues<
   Residues { prime: I.from_int(prime), modulus }
 }
 
+pub fn Residues.of_prime(prime: I) -> Residues<I> { Residues { prime, modulus: prime } }
+
 // The prime is above 2^prime_bits, so each factor of the modulus adds at least this many bits.
 const prime_bits = 8
 

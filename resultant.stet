@@ -8,10 +8,12 @@
 // kept as residues that are just long enough for those. The bounds come from Landau's inequality: a
 // polynomial's norm is at least its leading coefficient times the product of each max(1, |root|).
 
+import ./chinese { from_residues }
 import ./integral { Integral, dot, negated, power, repeated_product }
 import ./polynomial { Polynomial }
 import ./reduced { Reduced }
 import ./residues { Residues }
+import ./word { Word, modulo, polynomial_modulo }
 
 // Returns the primitive polynomial whose one root is numerator / denominator.
 pub fn of_fraction<I: Integral>(numerator: I, denominator: I) -> Polynomial<I> {
@@ -104,10 +106,34 @@ pub fn of_value<I: Integral>(p: Polynomial<I>, q: Reduced<I>) -> Polynomial<I> {
   // for q as it was written, since its remainder can have far longer coefficients.
   exponent = u64(max(q.written.degree(), 0))
   bits = p.degree() * q.written.norm().bit_length() + power(p.norm(), exponent).bit_length()
-  ring = Residues.new(p.leading(), p.degree(), bits)
+  leading = power(p.leading(), exponent)
+  if p.degree() >= high_degree { return by_primes(p, q, leading, bits) }
 
-  sums = value_power_sums(residue_of(q, ring), monic(p, ring), ring)
-  from_power_sums(sums, power(p.leading(), exponent), ring)
+  ring = Residues.new(p.leading(), p.degree(), bits)
+  from_power_sums(value_power_sums(residue_of(q, ring), monic(p, ring), ring), leading, ring)
+}
+
+// From this degree up, it's quicker to work modulo many small primes than one large power.
+const high_degree = 16
+
+// Returns the polynomial whose roots are q's values at the roots of p, given a leading coefficient
+// that makes the others whole, and at most 2^bits.
+fn by_primes<I: Integral>(
+  p: Polynomial<I>,
+  q: Reduced<I>,
+  leading: I,
+  bits: Size,
+) -> Polynomial<I> {
+  claim result.degree() <= p.degree()
+
+  coefficients = from_residues(p.degree() + 1, bits, p.leading(), prime => {
+    ring = Residues.of_prime(Word { value: prime })
+    divisor = monic(polynomial_modulo(p, prime), ring)
+    value = divided(polynomial_modulo(q.remainder, prime), modulo(q.denominator, prime), ring)
+    coefficients_from(leaping_power_sums(value, divisor, ring), modulo(leading, prime), ring)
+  })
+
+  Polynomial.new(coefficients).primitive()
 }
 
 // For each k up to a monic polynomial's degree, returns the sum of q(root)^k over its roots.
@@ -126,21 +152,77 @@ fn value_power_sums<I: Integral>(
   sums
 }
 
+// Does the same in degree^2.5 multiplications rather than degree^3, by Shoup's baby steps and giant
+// steps. It works out only the first √degree powers of q, and then leaps by that many at a time.
+// That's only for Words, since it multiplies two full-sized residues where one may have been short.
+fn leaping_power_sums(
+  q: Polynomial<Word>,
+  divisor: Polynomial<Word>,
+  ring: Residues<Word>,
+) -> List<Word> {
+  degree = divisor.degree()
+  var powers = List<Polynomial<Word>>(), leap = Polynomial<Word>.from_ints([1])
+  for _ in 0..=degree.isqrt() {
+    next = remainder(q.mul(leap), divisor, ring)
+    powers.push(replace(edit leap, next))
+  }
+
+  // After j leaps, weights[i] is the sum of root^i * leap(root)^j.
+  var weights = power_sums(divisor, degree - 1, ring), sums = List<Word>()
+  for k in 0..=degree {
+    if k > 0 and k % powers.size == 0 { weights = weighted_by(weights, leap, divisor, ring) }
+    sums.push(ring.reduce(dot(powers[k % powers.size].coefficients, weights)))
+  }
+
+  sums
+}
+
+// Given the sum of root^i * f(root) for each i below a monic polynomial's degree, returns the same
+// for f times the factor.
+fn weighted_by(
+  weights: [Word],
+  factor: Polynomial<Word>,
+  divisor: Polynomial<Word>,
+  ring: Residues<Word>,
+) -> List<Word> {
+  lower = lower_terms(divisor)
+  var extended = copy weights
+  for start in 0..factor.degree() {
+    extended.push(ring.reduce(negated(dot(lower.coefficients, extended[start..]))))
+  }
+
+  var totals = List.filled(weights.size, Word.from_int(0))
+  for power, coefficient in factor.coefficients {
+    if coefficient.sign() == 0 { continue }
+    for i, weight in extended[power..power + totals.size] {
+      totals[i] = totals[i].add(coefficient.mul(weight))
+    }
+  }
+
+  totals.map(total => ring.reduce(total))
+}
+
 fn remainder<I: Integral>(
   dividend: Polynomial<I>,
   divisor: Polynomial<I>,
   ring: Residues<I>,
 ) -> Polynomial<I> {
+  lower = lower_terms(divisor)
   var rest = copy dividend.coefficients
   while rest.size > divisor.degree() and rest.pop() is some(last) {
     top = ring.reduce(last)
     shift = rest.size - divisor.degree()
-    for i in 0..divisor.degree() {
-      rest[shift + i] = rest[shift + i].sub(top.mul(divisor.coefficients[i]))
+    for i, coefficient in lower.coefficients {
+      rest[shift + i] = rest[shift + i].sub(top.mul(coefficient))
     }
   }
 
   Polynomial.new(rest.map(term => ring.reduce(term)))
+}
+
+// Returns p without its top term. For the root of a fraction, that leaves just a constant.
+fn lower_terms<I: Integral>(p: Polynomial<I>) -> Polynomial<I> {
+  Polynomial.new(copy p.coefficients[..p.degree()])
 }
 
 // Returns p(x^index), whose roots are the roots of p's.
@@ -202,6 +284,13 @@ fn from_power_sums<I: Integral>(sums: [I], leading: I, ring: Residues<I>) -> Pol
   require not sums.is_empty()
   claim result.degree() < sums.size
 
+  Polynomial.new(coefficients_from(sums, leading, ring)).primitive()
+}
+
+fn coefficients_from<I: Integral>(sums: [I], leading: I, ring: Residues<I>) -> List<I> {
+  require not sums.is_empty()
+  claim result.size == sums.size
+
   var terms: List<I> = [leading]
   for k in 1..sums.size {
     var total = I.from_int(0)
@@ -209,7 +298,7 @@ fn from_power_sums<I: Integral>(sums: [I], leading: I, ring: Residues<I>) -> Pol
     terms.push(ring.div_count(ring.reduce(total), k))
   }
 
-  Polynomial.new(terms.reversed()).primitive()
+  terms.reversed()
 }
 
 // Equations whose coefficients are algebraic

@@ -1,5 +1,6 @@
 import big { Integer }
 import random
+import ./factoring/modular { next_prime }
 import ./helpers { Metered, Small, int, irreducible, poly, product }
 
 type Lower = List<Small> where 1 <= it.size <= 3
@@ -121,6 +122,36 @@ fn line(numerator: Integer, denominator: Integer) -> Polynomial<Integer> {
 
 test "a resultant's roots are those of its operands, combined" (left: Ratios, right: Ratios) {
   expect_roots_combine(left, right)
+}
+
+// Returns this many fractions, of which some are often equal.
+fn draw_roots(count: Int, seed: u64) -> List<(Int, Int)> {
+  var rng = random.new(seed)
+  List.filled_by(count, _ => (rng.below(19) - 9, 1 + rng.below(4)))
+}
+
+fn with_roots(roots: [(Int, Int)]) -> Polynomial<Integer> {
+  product(roots.map(((n, d)) => line(int(n), int(d))))
+}
+
+fn expect_values(roots: [(Int, Int)], q: Polynomial<Integer>) {
+  values = roots.map(((n, d)) => {
+    line(q.scaled_value(int(n), int(d)), int(d).pow(max(q.degree(), 0)))
+  })
+
+  p = with_roots(roots)
+  expect of_value(p, Reduced.new(q, p)) == product(values).primitive()
+}
+
+test "a value's polynomial is right at a high degree, however the leaps divide it" (
+  seed: u64,
+  terms: List<Int>,
+) {
+  expect_values(draw_roots(each(high_degree - 1, high_degree, 19, 20, 24, 25), seed), poly(terms))
+}
+
+test "a value's polynomial is right when a denominator rules out the first prime" {
+  expect_values(draw_roots(high_degree, 1) + [(1, next_prime(1 << 24))], poly(List.filled(40, 1)))
 }
 
 test "a resultant is right when its degree or a denominator rules out the first primes" {

@@ -2,6 +2,7 @@
 // what the call should take, so a busy machine doesn't fail it.
 
 import algebraic { Real }
+import big { Integer }
 import random
 import tasks
 
@@ -49,7 +50,8 @@ fn draw_amounts(edit rng: random.Rng, rate: Real) -> List<Int> {
 // Returns a fraction with the same first 40 places, at which any call is quick and takes no
 // resultant.
 fn nearly(x: Real) -> Real {
-  Real.parse("{x.digits(40).replace(".", "")}/1{"0".repeat(40)}", 1)
+  units = Integer.parse_decimal(x.digits(40).replace(".", "")) else panic("these are digits")
+  Real.from_fraction_big(units, Integer.from_int(10).pow(40))
 }
 
 fn check_drawn_values(edit rng: random.Rng) {
