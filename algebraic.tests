@@ -343,6 +343,14 @@ test "a daily rate compounds to two years' interest" {
   expect daily.pow(730) == Real.from_fraction(11_025, 10_000)
 }
 
+test "a daily rate compounds for 30 years" {
+  daily = Real.from_fraction(10_437, 10_000).root(365, 365)
+  thirty = daily.pow(10_950)
+  expect thirty == Real.from_fraction_big(int(10_437).pow(30), int(10_000).pow(30))
+  expect thirty.degree() == 1 and thirty.digits(10) == "3.6080330245"
+  expect daily.pow(3_650).digits(10) == "1.5337579776"
+}
+
 test "powers at the extremes" {
   expect whole(0).pow(0) == whole(1) and whole(0).pow(Int.max_value()) == whole(0)
   expect whole(0).pow(-1) fails Undefined.division_by_zero
