@@ -541,6 +541,26 @@ test "a tiny value never counts as 0" {
   }
 }
 
+type Periods = Int where 1 <= it <= 40
+
+test "a result whose degree falls takes no integer as long as the full degree would" (
+  rate: Terms,
+  periods: Periods,
+) {
+  // Each result is one at x^stride, which has a lower degree than x.
+  stride = each(4, 6, 24)
+  yearly = root_of(2).value_of(rate).abs().add(whole(2), limit)
+  (x, y) = (yearly.root(24, limit), yearly.root(24 / stride, limit))
+  capped = Algebraic<Capped>.parse("{x}", limit)
+  expect "{capped.pow(stride * periods)}" == "{y.pow(periods)}"
+  expect "{capped.pow(-stride)}" == "{y.reciprocal()}"
+
+  spread = List.filled_by(stride * periods + 1, i => if i % stride == 0 { 1 } else { 0 })
+  packed = List.filled(periods + 1, 1)
+  expect "{capped.value_of(spread)}" == "{y.value_of(packed)}"
+  expect "{capped.ratio_of(spread, spread[..stride + 1])}" == "{y.ratio_of(packed, [1, 1])}"
+}
+
 test "two ratios give a point that's exactly on the circle" {
   t = whole(2).root(3, limit)
   (x, y) = (t.ratio_of([1, 0, -1], [1, 0, 1]), t.ratio_of([0, 2], [1, 0, 1]))
