@@ -271,8 +271,11 @@ pub fn Algebraic.pow(self, exponent: Int) -> Algebraic<I> fails Undefined {
   base = if exponent < 0 { @reciprocal() } else { self }
   count = u64(i128(exponent).abs())
 
-  // The resultant is a power of the result's minimal polynomial.
-  minimal = resultant.of_power(base.polynomial, count).square_free()
+  // The resultant is a power of the result's minimal polynomial. Starting from x^stride, whose
+  // degree is lower, saves working that power out.
+  own_stride = base.polynomial.stride()
+  stride = own_stride.gcd(Int(count % u64(own_stride)))
+  minimal = resultant.of_power(base.polynomial.deflated(stride), count / u64(stride)).square_free()
   single_out([minimal], bits => base.enclosure(bits).pow(count))
 }
 
@@ -400,8 +403,9 @@ pub fn Algebraic.value_of_big(self, coefficients: [I]) -> Algebraic<I> {
     return quotient(value.remainder.coefficient(0), value.denominator)
   }
 
-  // The resultant is a power of the result's minimal polynomial.
-  minimal = resultant.of_value(@polynomial, value).square_free()
+  // The resultant is a power of the result's minimal polynomial, and a stride helps as in `pow`.
+  stride = @polynomial.stride().gcd(value.written.stride())
+  minimal = resultant.of_value(@polynomial.deflated(stride), value.deflated(stride)).square_free()
   single_out([minimal], bits => value.enclosure(@enclosure(bits)))
 }
 
@@ -430,9 +434,14 @@ pub fn Algebraic.ratio_of_big(self, upper: [I], lower: [I]) -> Algebraic<I> fail
     )
   }
 
-  // The resultant is a power of the result's minimal polynomial.
-  terms = [Term { number: 0, value: constant }, Term { number: 0, value: divisor }]
-  single_out([resultant.of_equation([@polynomial], terms).square_free()], bits => {
+  // The resultant is a power of the result's minimal polynomial, and a stride helps as in `pow`.
+  stride = @polynomial.stride().gcd(constant.written.stride()).gcd(divisor.written.stride())
+  terms = [
+    Term { number: 0, value: constant.deflated(stride) },
+    Term { number: 0, value: divisor.deflated(stride) },
+  ]
+
+  single_out([resultant.of_equation([@polynomial.deflated(stride)], terms).square_free()], bits => {
     near = @enclosure(bits)
     constant.enclosure(near).neg().mul(try divisor.enclosure(near).reciprocal())
   })

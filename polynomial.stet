@@ -84,6 +84,27 @@ pub fn Polynomial.derivative(self) -> Polynomial<I> {
   )
 }
 
+// Returns the largest k for which this is a polynomial in x^k, or 0 if it's a constant.
+pub fn Polynomial.stride(self) -> Int {
+  var stride = 0
+  for power, coefficient in @coefficients {
+    if coefficient.sign() != 0 { stride = stride.gcd(power) }
+  }
+
+  stride
+}
+
+// Replaces x^stride with x, in a polynomial in x^stride. If this is a number's minimal polynomial,
+// the result is that of the number to that power.
+pub fn Polynomial.deflated(self, stride: Int) -> Polynomial<I> {
+  require stride >= 1
+  claim result.degree() <= @degree()
+
+  Polynomial.new(
+    List.filled_by(@coefficients.size.ceil_div(stride), i => @coefficients[i * stride])
+  )
+}
+
 // Replaces x with x * factor, in a polynomial's coefficients.
 pub fn stretch<I: Integral>(edit terms: [I], factor: I) {
   spec expected = stretched(exact_values(old terms), factor.exact_value())

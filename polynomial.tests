@@ -10,6 +10,9 @@ expect "{poly([5, -1, 3, 0])}" == "3x^2 - x + 5"
 expect "{poly([-1, 0, 0, -1])}" == "-x^3 - 1"
 expect "{poly([0, 0])}" == "0"
 expect poly([5, -1, 3]).derivative() == poly([-1, 6])
+expect poly([5, 0, 0, 0, 1, 0, 3]).stride() == 2 and poly([5]).stride() == 0
+expect poly([5, 0, 0, 0, 1, 0, 3]).deflated(2) == poly([5, 0, 1, 3])
+expect poly([]).deflated(3) == poly([])
 expect poly([4, 0, -6]).primitive() == poly([-2, 0, 3])
 expect poly([5, -1, 3]).scaled_value(int(2), int(7)) == int(5 * 49 - 2 * 7 + 3 * 4)
 

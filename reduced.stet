@@ -35,6 +35,12 @@ pub fn Reduced.new(take written: Polynomial<I>, minimal: Polynomial<I>) -> Reduc
 // everywhere.
 pub fn Reduced.is_zero(self) -> Bool { @remainder.is_zero() }
 
+// Returns the same value as a polynomial in x^stride. What was written and the minimal polynomial
+// both have to be polynomials in that, and then so is the remainder.
+pub fn Reduced.deflated(self, stride: Int) -> Reduced<I> {
+  Reduced { ..self, written: @written.deflated(stride), remainder: @remainder.deflated(stride) }
+}
+
 // Returns an interval around the value, given one around the number.
 pub fn Reduced.enclosure(self, number: Interval<I>) -> Interval<I> {
   scaled = number.image(@remainder)
