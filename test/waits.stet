@@ -1,4 +1,4 @@
-// Runs calls that once took minutes, under a limit on their CPU time. Each limit is about ten times
+// Runs calls that once took minutes, under a limit on their CPU time. Each limit is several times
 // what the call should take, so a busy machine doesn't fail it.
 
 import algebraic { Real }
@@ -33,6 +33,31 @@ fn check_deposits() {
 
   check("a year of unequal deposits", 15s, () => {
     daily().value_of(List.filled_by(365, day => day % 7 + 1)).digits(10) == "1488.6297640444"
+  })
+}
+
+// Expects a ratio to equal the number that's reached step by step, and to take about as long.
+fn check_ratio<E: Copy>(
+  name: Str,
+  x: Real,
+  upper: [Int],
+  lower: [Int],
+  steps: fn() -> Real fails E,
+) {
+  start = Clock.monotonic()
+  expected = steps()
+  check(name, (Clock.monotonic() - start) * 4 + 300ms, () => x.ratio_of(upper, lower) == expected)
+}
+
+fn check_ratios() {
+  for x in [daily(), Real.from_int(2).root(1000, 1000)] {
+    check_ratio("1 / (x - 1) at degree {x.degree()}", x, [1], [-1, 1], () => {
+      x.sub(Real.from_int(1), 1000).reciprocal()
+    })
+  }
+
+  check("the digits of 1 / (daily - 1)", 3s, () => {
+    daily().ratio_of([1], [-1, 1]).digits(10) == "8533.1018109669"
   })
 }
 
@@ -75,4 +100,5 @@ fn main() {
   var rng = random.new(1)
   check_drawn_values(edit rng)
   check_deposits()
+  check_ratios()
 }
