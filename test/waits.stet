@@ -96,9 +96,40 @@ fn check_drawn_values(edit rng: random.Rng) {
   })
 }
 
+// Within a number's own degree, step by step can only reach a ratio that uses it once. Those have
+// the form (ax^k + b) / (cx^k + d), which is a / c + (bc - ad) / c / (cx^k + d).
+fn check_drawn_ratio(edit rng: random.Rng, x: Real) {
+  (a, b, c, d) = (rng.below(3), rng.below(9) - 4, 1 + rng.below(3), rng.below(9) - 4)
+  (k, limit) = (1 + rng.below(3), x.degree())
+  upper = [b].list() + List.filled(k - 1, 0) + [a]
+  lower = [d].list() + List.filled(k - 1, 0) + [c]
+  check_ratio("{upper} / {lower} at degree {limit}", x, upper, lower, () => {
+    below = x.pow(k).mul(Real.from_int(c), limit).add(Real.from_int(d), limit)
+    Real.from_fraction(b * c - a * d, c).div(below, limit).add(Real.from_fraction(a, c), limit)
+  })
+}
+
+fn check_drawn_ratios(edit rng: random.Rng) {
+  long = Real.from_int(2).root(15, 15).add(Real.from_fraction(10, 7).pow(1_000), 15)
+  for _ in 0..3 {
+    x = draw_rate(edit rng)
+    check_drawn_ratio(edit rng, x)
+    check_drawn_ratio(edit rng, x.sub(Real.from_int(1), 365))
+    check_drawn_ratio(edit rng, long)
+  }
+
+  // Any other ratio should take about as long as its two values.
+  rate = draw_rate(edit rng)
+  (upper, lower) = (draw_amounts(edit rng, rate), draw_amounts(edit rng, rate))
+  check("{upper.size} amounts over {lower.size} at degree {rate.degree()}", 45s, () => {
+    rate.ratio_of(upper, lower).digits(20) == nearly(rate).ratio_of(upper, lower).digits(20)
+  })
+}
+
 fn main() {
   var rng = random.new(1)
   check_drawn_values(edit rng)
+  check_drawn_ratios(edit rng)
   check_deposits()
   check_ratios()
 }
