@@ -425,25 +425,17 @@ pub fn Algebraic.ratio_of_big(self, upper: [I], lower: [I]) -> Algebraic<I> fail
   divisor = @reduce(lower)
   if divisor.is_zero() { fail Undefined.division_by_zero }
 
-  // The ratio is the root of lower * y - upper.
-  constant = @reduce(upper.map(n => negated(n)))
-  if constant.remainder.degree() <= 0 and divisor.remainder.degree() == 0 {
-    return quotient(
-      negated(constant.remainder.coefficient(0)).mul(divisor.denominator),
-      divisor.remainder.leading().mul(constant.denominator),
-    )
-  }
-
   // The resultant is a power of the result's minimal polynomial, and a stride helps as in `pow`.
-  stride = @polynomial.stride().gcd(constant.written.stride()).gcd(divisor.written.stride())
-  terms = [
-    Term { number: 0, value: constant.deflated(stride) },
-    Term { number: 0, value: divisor.deflated(stride) },
-  ]
-
-  single_out([resultant.of_equation([@polynomial.deflated(stride)], terms).square_free()], bits => {
+  dividend = @reduce(upper)
+  stride = @polynomial.stride().gcd(dividend.written.stride()).gcd(divisor.written.stride())
+  eliminated = resultant.of_ratio(
+    @polynomial.deflated(stride),
+    dividend.deflated(stride),
+    divisor.deflated(stride),
+  )
+  single_out([eliminated.square_free()], bits => {
     near = @enclosure(bits)
-    constant.enclosure(near).neg().mul(try divisor.enclosure(near).reciprocal())
+    dividend.enclosure(near).mul(try divisor.enclosure(near).reciprocal())
   })
 }
 

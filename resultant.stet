@@ -10,7 +10,8 @@
 
 import ./chinese { from_residues }
 import ./integral { Integral, dot, negated, power, repeated_product }
-import ./polynomial { Polynomial }
+import ./isolate { translate }
+import ./polynomial { Polynomial, stretch }
 import ./reduced { Reduced }
 import ./residues { Residues }
 import ./word { Word, modulo, polynomial_modulo }
@@ -111,6 +112,48 @@ pub fn of_value<I: Integral>(p: Polynomial<I>, q: Reduced<I>) -> Polynomial<I> {
 
   ring = Residues.new(p.leading(), p.degree(), bits)
   from_power_sums(value_power_sums(residue_of(q, ring), monic(p, ring), ring), leading, ring)
+}
+
+// Returns a polynomial whose roots are upper / lower at the roots of p. `lower` mustn't be 0 there.
+pub fn of_ratio<I: Integral>(
+  p: Polynomial<I>,
+  upper: Reduced<I>,
+  lower: Reduced<I>,
+) -> Polynomial<I> {
+  claim result.degree() <= p.degree()
+
+  // Taking a multiple of `lower` out of `upper` writes the ratio as (a + rest / lower) / c.
+  above = upper.remainder.coefficient(lower.remainder.degree())
+  below = lower.remainder.leading()
+  rest = upper.remainder.times(below).sub(lower.remainder.times(above))
+  (a, c) = (above.mul(lower.denominator), below.mul(upper.denominator))
+  if rest.is_zero() { return of_fraction(a, c) }
+
+  // If only one polynomial is left, as in x / (x - 1), its values need just a change of variable.
+  if rest.degree() == 0 {
+    return of_line(of_reciprocal(of_value(p, lower)), a, rest.leading(), c)
+  }
+
+  if lower.remainder.degree() == 0 {
+    return of_line(of_value(p, upper), I.from_int(0), lower.denominator, below)
+  }
+
+  // The ratio's negative is the root of lower * y + upper.
+  of_negation(
+    of_equation([p], [Term { number: 0, value: upper }, Term { number: 0, value: lower }])
+  )
+}
+
+// Returns the polynomial whose roots are (a + b * root) / c, for each root of p.
+fn of_line<I: Integral>(p: Polynomial<I>, a: I, b: I, c: I) -> Polynomial<I> {
+  claim result.degree() <= p.degree()
+
+  var terms = p.coefficients.reversed()
+  stretch(edit terms, b)
+  terms.reverse()
+  translate(edit terms, negated(a))
+  stretch(edit terms, c)
+  Polynomial.new(terms).primitive()
 }
 
 // From this degree up, it's quicker to work modulo many small primes than one large power.

@@ -154,6 +154,34 @@ test "a value's polynomial is right when a denominator rules out the first prime
   expect_values(draw_roots(high_degree, 1) + [(1, next_prime(1 << 24))], poly(List.filled(40, 1)))
 }
 
+// Expects the polynomial to have each ratio as a root, and no other.
+fn expect_ratios(roots: [(Int, Int)], upper: Polynomial<Integer>, lower: Polynomial<Integer>) {
+  var ratios = List<Polynomial<Integer>>()
+  for (n, d) in roots {
+    above = upper.scaled_value(int(n), int(d)).mul(int(d).pow(max(lower.degree(), 0)))
+    below = lower.scaled_value(int(n), int(d)).mul(int(d).pow(max(upper.degree(), 0)))
+    if below.is_zero() { return }
+    ratios.push(line(above, below))
+  }
+
+  p = with_roots(roots)
+  expect of_ratio(p, Reduced.new(upper, p), Reduced.new(lower, p)).square_free()
+    == product(ratios).square_free()
+}
+
+test "a ratio's polynomial is right when both parts are lines in one polynomial" (
+  seed: u64,
+  inner: List<Small>,
+  a: Small,
+  b: Small,
+  c: Small,
+  d: Small,
+) {
+  (roots, shared) = (draw_roots(each(1, 3, high_degree), seed), poly([1].list() + inner))
+  upper = shared.times(int(each(0, a))).add(poly([b]))
+  expect_ratios(roots, upper, shared.times(int(each(0, 7 * c))).add(poly([d])))
+}
+
 test "a resultant is right when its degree or a denominator rules out the first primes" {
   expect_roots_combine([(1, 257 * 263), (-2, 271)], [(3, 269), (5, 1)])
   expect_roots_combine(List.filled(17, (2, 3)), List.filled(16, (-1, 5)))
