@@ -591,6 +591,23 @@ test "a ratio is the one reached step by step" (a: Sample, upper: WideTerms, low
   if above.sign() != 0 { expect x.ratio_of(lower, upper) == expected.reciprocal() }
 }
 
+test "a ratio at a high degree is a value, if its lower polynomial divides the upper one" (
+  terms: Terms,
+  lower: Terms,
+) {
+  if poly(lower).is_zero() { return }
+  x = Real.from_fraction(21, 20).root(17, limit).sub(whole(each(0, 1)), limit)
+
+  // Adding a multiple of x's own polynomial changes nothing at x.
+  upper = poly(terms).mul(poly(lower)).add(x.polynomial.mul(poly([0, 0, 1]))).coefficients
+  expected = x.value_of(terms)
+  expect x.ratio_of_big(upper, lower.map(int)) == expected
+
+  basic = Algebraic<Basic>.parse("{x}", limit)
+  wide = lower.map(n => Basic { inner: int(n) })
+  expect "{basic.ratio_of_big(upper.map(inner => Basic { inner }), wide)}" == "{expected}"
+}
+
 test "a ratio is right when its lower polynomial is nearly 0" {
   // At √2, 1 / (x - 1)^500 is (x + 1)^500.
   lower = helpers.product(List.filled(500, poly([-1, 1]))).coefficients

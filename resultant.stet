@@ -9,6 +9,7 @@
 // polynomial's norm is at least its leading coefficient times the product of each max(1, |root|).
 
 import ./chinese { from_residues }
+import ./factoring/modular { Modular }
 import ./integral { Integral, dot, negated, power, repeated_product }
 import ./isolate { translate }
 import ./polynomial { Polynomial, stretch }
@@ -108,7 +109,10 @@ pub fn of_value<I: Integral>(p: Polynomial<I>, q: Reduced<I>) -> Polynomial<I> {
   exponent = u64(max(q.written.degree(), 0))
   bits = p.degree() * q.written.norm().bit_length() + power(p.norm(), exponent).bit_length()
   leading = power(p.leading(), exponent)
-  if p.degree() >= high_degree { return by_primes(p, q, leading, bits) }
+  if p.degree() >= high_degree {
+    one = Reduced.new(Polynomial<I>.from_ints([1]), p)
+    return by_primes(p, q, one, Outline { leading, denominator: p.leading(), bits })
+  }
 
   ring = Residues.new(p.leading(), p.degree(), bits)
   from_power_sums(value_power_sums(residue_of(q, ring), monic(p, ring), ring), leading, ring)
@@ -139,9 +143,9 @@ pub fn of_ratio<I: Integral>(
   }
 
   // The ratio's negative is the root of lower * y + upper.
-  of_negation(
-    of_equation([p], [Term { number: 0, value: upper }, Term { number: 0, value: lower }])
-  )
+  terms = [Term { number: 0, value: upper }, Term { number: 0, value: lower }]
+  if p.degree() < high_degree { return of_negation(of_equation([p], terms)) }
+  by_primes(p, upper, lower, prepare_equation([p], terms, of_value(p, lower), p.degree()))
 }
 
 // Returns the polynomial whose roots are (a + b * root) / c, for each root of p.
@@ -159,24 +163,35 @@ fn of_line<I: Integral>(p: Polynomial<I>, a: I, b: I, c: I) -> Polynomial<I> {
 // From this degree up, it's quicker to work modulo many small primes than one large power.
 const high_degree = 16
 
-// Returns the polynomial whose roots are q's values at the roots of p, given a leading coefficient
-// that makes the others whole, and at most 2^bits.
+// What's known of a resultant before it's built. With this leading coefficient, the others are
+// whole and at most 2^bits. Building it only divides by counts and by factors of `denominator`.
+data Outline<I: Integral> { leading: I, denominator: I, bits: Size }
+
+// Returns the polynomial whose roots are upper / lower at the roots of p.
 fn by_primes<I: Integral>(
   p: Polynomial<I>,
-  q: Reduced<I>,
-  leading: I,
-  bits: Size,
+  upper: Reduced<I>,
+  lower: Reduced<I>,
+  outline: Outline<I>,
 ) -> Polynomial<I> {
   claim result.degree() <= p.degree()
 
-  coefficients = from_residues(p.degree() + 1, bits, p.leading(), prime => {
+  coefficients = from_residues(p.degree() + 1, outline.bits, outline.denominator, prime => {
     ring = Residues.of_prime(Word { value: prime })
     divisor = monic(polynomial_modulo(p, prime), ring)
-    value = divided(polynomial_modulo(q.remainder, prime), modulo(q.denominator, prime), ring)
-    coefficients_from(leaping_power_sums(value, divisor, ring), modulo(leading, prime), ring)
+    inverse =
+      Modular { modulus: Word { value: prime } }.inverse(residue_modulo(lower, prime), divisor)
+    ratio = remainder(inverse.mul(residue_modulo(upper, prime)), divisor, ring)
+    sums = leaping_power_sums(ratio, divisor, ring)
+    coefficients_from(sums, modulo(outline.leading, prime), ring)
   })
 
   Polynomial.new(coefficients).primitive()
+}
+
+fn residue_modulo<I: Integral>(q: Reduced<I>, prime: Int) -> Polynomial<Word> {
+  ring = Residues.of_prime(Word { value: prime })
+  divided(polynomial_modulo(q.remainder, prime), modulo(q.denominator, prime), ring)
 }
 
 // For each k up to a monic polynomial's degree, returns the sum of q(root)^k over its roots.
@@ -367,7 +382,8 @@ pub fn of_equation<I: Integral>(minimals: [Polynomial<I>], terms: [Term<I>]) -> 
 
   (top, lower) = (terms[terms.size - 1], terms[..terms.size - 1])
   top_values = of_value(minimals[top.number], top.value)
-  (leading, ring) = prepare_equation(minimals, terms, top_values, related)
+  outline = prepare_equation(minimals, terms, top_values, related)
+  ring = Residues.new(outline.denominator, related * lower.size, outline.bits)
 
   tower = Tower.new(minimals, ring)
   from_top = lower.reversed().map(term => (term.number, residue_of(term.value, ring)))
@@ -391,7 +407,7 @@ pub fn of_equation<I: Integral>(minimals: [Polynomial<I>], terms: [Term<I>]) -> 
     sums.push(ring.reduce(dot(latest_first[0], tower.traces)))
   }
 
-  from_power_sums(sums, leading, ring)
+  from_power_sums(sums, outline.leading, ring)
 }
 
 pub spec fn product_of(numbers: [Int]) -> Int {
@@ -401,15 +417,15 @@ pub spec fn product_of(numbers: [Int]) -> Int {
   product_of(numbers[..numbers.size - 1]) * last
 }
 
-// Returns the leading coefficient of an equation's resultant, and residues that are long enough for
-// the others. A related equation's norm is at most the sum of the terms' norms, times
-// max(1, |root|)^highest for each number, where `highest` is its highest power in any term.
+// Outlines an equation's resultant. A related equation's norm is at most the sum of the terms'
+// norms, times max(1, |root|)^highest for each number, where `highest` is its highest power in any
+// term.
 fn prepare_equation<I: Integral>(
   minimals: [Polynomial<I>],
   terms: [Term<I>],
   top_values: Polynomial<I>,
   related: Int,
-) -> (I, Residues<I>) {
+) -> Outline<I> {
   norm = Polynomial.new(terms.map(term => term.value.written.norm())).norm()
   var bits = related * norm.bit_length(), scale = I.from_int(1), divisor = top_values.coefficient(0)
   for number, minimal in minimals {
@@ -429,7 +445,7 @@ fn prepare_equation<I: Integral>(
   repeats = u64(related / top_values.degree())
   leading = scale.mul(power(top_values.coefficient(0), repeats))
     .floor_div(power(top_values.leading(), repeats))
-  (leading, Residues.new(divisor, related * (terms.size - 1), bits))
+  Outline { leading, denominator: divisor, bits }
 }
 
 // Returns -1 / q at the divisor's roots, given a polynomial whose roots are q's values there. If

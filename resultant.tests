@@ -182,6 +182,24 @@ test "a ratio's polynomial is right when both parts are lines in one polynomial"
   expect_ratios(roots, upper, shared.times(int(each(0, 7 * c))).add(poly([d])))
 }
 
+// These can be longer than the polynomial that they're reduced by.
+type LongTerms = List<Small> where it.size <= 30
+type LongWideTerms = List<Int> where it.size <= 30
+
+test "any ratio's polynomial is right, on either side of the high degree" (
+  seed: u64,
+  upper: LongWideTerms,
+  lower: LongTerms,
+) {
+  roots = draw_roots(each(high_degree - 1, high_degree, 24), seed)
+  expect_ratios(roots, poly(upper), poly([5].list() + lower))
+}
+
+test "a ratio's polynomial is right when its lower one is 0 modulo the first prime" {
+  lower = poly([next_prime(1 << 24) - 1, 1])
+  expect_ratios(draw_roots(high_degree, 1) + [(1, 1)], poly([1, 0, 1]), lower)
+}
+
 test "a resultant is right when its degree or a denominator rules out the first primes" {
   expect_roots_combine([(1, 257 * 263), (-2, 271)], [(3, 269), (5, 1)])
   expect_roots_combine(List.filled(17, (2, 3)), List.filled(16, (-1, 5)))
