@@ -124,6 +124,7 @@ pub fn of_ratio<I: Integral>(
   upper: Reduced<I>,
   lower: Reduced<I>,
 ) -> Polynomial<I> {
+  require p.degree() >= 1
   claim result.degree() <= p.degree()
 
   // Taking a multiple of `lower` out of `upper` writes the ratio as (a + rest / lower) / c.
