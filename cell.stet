@@ -3,7 +3,7 @@
 
 import ./integral { Integral, ceil_div, plus }
 import ./interval { Interval }
-import ./isolate { is_beyond_roots, isolate_roots_in, isolates, most_roots }
+import ./isolate { is_beyond_roots, isolate_roots_in, most_roots }
 import ./polynomial { Polynomial, stretch }
 
 // The numbers between low / scale and (low + 1) / scale. If the scale is a power of ten, they're
@@ -68,7 +68,9 @@ fn Cell.shrink(self, polynomial: Polynomial<I>, part: Interval<I>) -> Interval<I
       bits: part.bits + bits,
     }
 
-    if isolates(polynomial, inner) { return inner }
+    at_low = polynomial.scaled_value(inner.low, inner.denominator())
+    at_high = polynomial.scaled_value(inner.high, inner.denominator())
+    if at_low.sign() != at_high.sign() { return inner }
     bits *= 2
   }
 }

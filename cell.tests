@@ -1,5 +1,6 @@
 import big { Integer }
 import ./helpers { Small, Terms, int, irreducible, poly }
+import ./isolate { isolates }
 import ./resultant { of_fraction, of_product, of_sum }
 import ./sturm { count_roots }
 
