@@ -4,7 +4,8 @@
 import ./factoring/modular { Modular, next_prime }
 import ./integral { Integral, centered_mod, power }
 
-pub type Residues<I: Integral> { prime: I, modulus: I }
+// The modulus's length is kept, since a user's integer type may be slow to measure it.
+pub type Residues<I: Integral> { prime: I, modulus: I, modulus_bits: Size }
 
 // Returns residues that can be divided by any factor of `denominator`, and by each count up to
 // `highest_count`. An integer whose magnitude is at most 2^bits is its own residue.
@@ -12,16 +13,18 @@ pub fn Residues.new(denominator: I, highest_count: Int, bits: Size) -> Residues<
   var prime = next_prime(max(highest_count, 1 << prime_bits))
   while denominator.floor_mod(I.from_int(prime)).sign() == 0 { prime = next_prime(prime) }
   modulus = power(I.from_int(prime), u64(bits / prime_bits + 1))
-  Residues { prime: I.from_int(prime), modulus }
+  Residues { prime: I.from_int(prime), modulus_bits: modulus.bit_length(), modulus }
 }
 
-pub fn Residues.of_prime(prime: I) -> Residues<I> { Residues { prime, modulus: prime } }
+pub fn Residues.of_prime(prime: I) -> Residues<I> {
+  Residues { prime, modulus: prime, modulus_bits: prime.bit_length() }
+}
 
 // The prime is above 2^prime_bits, so each factor of the modulus adds at least this many bits.
 const prime_bits = 8
 
 pub fn Residues.reduce(self, take n: I) -> I {
-  if n.bit_length() + 1 < @modulus.bit_length() { return n }
+  if n.bit_length() + 1 < @modulus_bits { return n }
   centered_mod(n, @modulus)
 }
 
