@@ -110,7 +110,7 @@ fn check_drawn_ratio(edit rng: random.Rng, x: Real) {
 }
 
 fn check_drawn_ratios(edit rng: random.Rng) {
-  long = Real.from_int(2).root(15, 15).add(Real.from_fraction(10, 7).pow(1_000), 15)
+  long = Real.from_int(2).root(15, 15).add(Real.from_fraction(10, 7).pow(600), 15)
   for _ in 0..3 {
     x = draw_rate(edit rng)
     check_drawn_ratio(edit rng, x)
