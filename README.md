@@ -123,9 +123,39 @@ Degrees multiply, and the time grows with them. So each call that could raise a 
 | `solve` | the equation's degree times every coefficient's, once zeros at the top are dropped. Equal coefficients each count |
 | `solve_curve` | the degree of x times the highest power of y, as the curve is written |
 
-Each result is then reduced to its minimal polynomial, so degrees fall again when terms cancel. To square a number, use `pow(2)`, which never raises its degree. Nor do `value_of` and `ratio_of`, so they take no limit, and they're much quicker than adding and multiplying step by step.
+Each result is then reduced to its minimal polynomial, so degrees fall again when terms cancel. To square a number, use `pow(2)`, which never raises its degree. Nor do `value_of` and `ratio_of`, so they take no limit.
 
-As a guide, adding two square roots takes about 50 µs, a sum of seven takes 0.3 s (degree 128), the 1000th root of 2 takes about 10 s, as does an equation of degree 128 with two roots that share nearly 600 places, and a million digits of √2 take 0.6 s. At a number of degree 9, a polynomial with 30 terms takes 0.4 ms, where step by step takes 0.3 s. One with 100,000 terms takes about a second, and that grows with the square of its length. An equation whose coefficients are six different square roots takes 0.4 s (degree 320). Reading a number back takes about as long as factoring its polynomial, which is 0.2 s for the sum of seven, and a million digits of √2 are read in 0.1 s. The limit doesn't bound the size of coefficients, so if an exponent, a count of places, a polynomial's length, an integer or a text comes from outside, limit that yourself.
+## Speed
+The limit doesn't bound the size of coefficients, so if an exponent, a count of places, a polynomial's length, an integer or a text comes from outside, limit that yourself.
+
+These times are a guide. Here `daily` is a daily interest rate, the 365th root of 1.0437.
+
+| Call | Time |
+|-|-|
+| Adding two square roots | 50 µs |
+| A sum of seven square roots (degree 128), or reading it back | 0.3 s |
+| A million digits of √2, or reading them | under 1 s |
+| An equation whose coefficients are six different square roots (degree 320) | 0.4 s |
+| The 1000th root of 2 | 10 s |
+| The value of 30 terms at a number of degree 9 | 0.1 ms, where step by step takes 0.2 s |
+| The value of 730 terms at `daily`, equal or not | 3 to 4 s |
+| `daily` to the power 10950, which is a fraction | under 1 ms |
+| `daily` to the power 10951 | 3 s |
+| The ratio of 1 to x - 1 at `daily` | 0.1 s, as step by step does |
+| The ratio of 2x to 1 + x^2 at `daily` | 0.3 s |
+
+`value_of` and `ratio_of` take about as long as adding, multiplying and dividing step by step, or less. They gain most if the number appears more than once, since step by step then builds a polynomial of its degree squared.
+
+Printing is usually quicker than making the number was. Reading takes about as long as factoring the text's polynomial, and roots that have other digits don't add to that, however close together they are.
+
+Some calls are still slow:
+- **Reading or printing where roots crowd at those very digits,** since they have to be told apart. Complex roots count too, and a tiny number's roots often crowd at `0.000000`. Printing 2^(1/8) + 3^(1/8) / 10^1000 takes 9 s. x^64 - 2(10^300 x - 1)^2 has two roots near 10^-300 that are about 10^-9900 apart. Printing one of those takes a minute or two, and so does refusing a text of under 1 KB that gives them as `0.000000...`.
+- **A calculation whose answer has other roots very close to it.** Making 2^(1/8) + 3^(1/8) / 10^1000 takes 16 s. A quartic whose coefficients are four square roots takes over a minute if its constant is scaled by 10^-300.
+- **A long polynomial, if the answer's coefficients are long.** At `daily`, ten years of terms take 15 s and thirty take 40 s, and a ratio of two lists of 730 terms takes 9 s. At the root of x^9 - x - 1, 100,000 terms take under a second, but at a tenth of that number they take 20 s. At such a low degree, the time grows with the square of the length, zeros included, so use `pow` for a single high power.
+- **Reading a number of high degree with long coefficients.** The value of 730 unequal terms at `daily` prints as 1.3 MB, which takes 13 s to read.
+- **A power at a high degree, if the number's polynomial has many terms.** `daily` + 1 to the power 101 takes 40 s, where `value_of` gives it in 5 s.
+- **An equation or a curve at a high degree.** Solving (x - 1)y = 1 at `daily` takes 7 s, so use `ratio_of` for a line.
+- **Long integers of your own type, if it leaves out `bit_length`.** `daily` to the power 10951 then takes 30 s.
 
 ## Your own integer type
 `Real` is `Algebraic<big.Integer>`. For another type, give it a line for `Integral`, and use `Algebraic<YourType>`. The line needs `from_int`, `to_int`, `decimal`, `sign`, `add`, `sub`, `mul` and `floor_div`. integral.stet describes them, along with five more that you can supply for speed, and its line for `big.Integer` is an example. Leave out `is_proved` and `exact_value`, which are only for proofs. Import the trait with `import local/algebraic/integral { Integral }`.
@@ -160,11 +190,11 @@ The proofs are for `Real`, and for calls that end without a panic. Using your ow
 - That arithmetic has the right polynomial, which takes resultants and the choice among their factors, and that a result which is a fraction is right.
 - That `abs`, `pow`, `sqrt` and `root` give the right number.
 - That `from_int`, `from_fraction` and their `_big` forms make the number that they're given, and that `roots` finds each root once and in order.
-- That `value_of`, `sign_of` and `ratio_of` give the right answer, and 0 only when it truly is.
+- That `value_of`, `sign_of` and `ratio_of` give the right answer, and 0 only when it truly is. From degree 16 up, values and ratios are built modulo many small primes (chinese.stet), and the tests try both sides of that.
 - That `solve` and `solve_curve` find each root once and in order, with the right multiplicity, and none of a related equation. They decide that in exact integers, by Rouché's theorem (disc.stet).
 - That `parse` gives the fraction that was written, or a root of the polynomial that was written, and that it fails with `no_such_root` or `several_roots` just when it should.
 - How a number prints, that it has the fewest places that it needs, and that its text reads back as the same number.
 - `coefficients`, `bounds`, `to_fraction`, and which degree or reason a failure gives.
-- That every call ends, and doesn't panic.
+- That every call ends, and doesn't panic, and how long it takes.
 
 The tests compare with Sturm's theorem, Sylvester's determinant, integer square roots, step-by-step arithmetic, equations whose factors are known, known identities and digits from Python.

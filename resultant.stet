@@ -7,6 +7,7 @@
 // Those sums are fractions, which can be far longer than the resultant's coefficients, so they're
 // kept as residues that are just long enough for those. The bounds come from Landau's inequality: a
 // polynomial's norm is at least its leading coefficient times the product of each max(1, |root|).
+// At a high degree, a value or a ratio is worked out modulo many small primes instead.
 
 import ./chinese { from_residues }
 import ./factoring/modular { Modular }

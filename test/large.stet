@@ -75,6 +75,11 @@ fn main() {
   check("seven square roots in reverse", seven == sum_of_square_roots([17, 13, 11, 7, 5, 3, 2]))
   check("reading seven square roots", Real.parse("{seven}", limit) == seven)
 
+  // Half of this number's 128 roots begin with 0.000000, and the nearest is 16.244938... / 10^10.
+  small = seven.div(Real.from_int(10).pow(10), limit)
+  check("printing among crowded roots", "{small}".starts_with("0.0000000019... "))
+  check("reading among crowded roots", Real.parse("{small}", limit) == small)
+
   check(
     "a value of degree 128",
     seven.value_of([0, 1, 1]).digits(30) == "382.866631122365008413512560789261",
