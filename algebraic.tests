@@ -1242,3 +1242,56 @@ test "an unreadable text says why" {
     "several roots have that sign and those digits, so more places are needed",
   ]
 }
+
+test "a power of a negative root has the right sign, whichever way its degree falls" {
+  x = whole(2).root(6, limit).neg()
+  expect "{x.pow(3)}" == "-1.414213... (a root of x^2 - 2)"
+  expect "{x.pow(4)}" == "1.587401... (a root of x^3 - 4)"
+  expect "{x.pow(-2)}" == "0.793700... (a root of 2x^3 - 1)"
+  expect "{x.pow(0)}" == "1"
+}
+
+test "a daily rate compounds for a fifth of a year, and back for a whole one" {
+  daily = Real.from_fraction(10_437, 10_000).root(365, 365)
+  expect "{daily.pow(73)}" == "1.008591... (a root of 10000x^5 - 10437)"
+  expect "{daily.pow(-365)}" == "10000/10437"
+}
+
+test "a ratio of two lines may be a fraction, a line or neither" {
+  x = whole(2).root(3, limit)
+  expect "{x.ratio_of([2, 4], [3, 6])}" == "2/3"
+  expect "{x.ratio_of([1, 1], [-3])}" == "-0.753307... (a root of 9x^3 + 9x^2 + 3x + 1)"
+  expect "{x.ratio_of([0, 1], [-1, 1])}" == "4.847322... (a root of x^3 - 6x^2 + 6x - 2)"
+}
+
+test "a ratio has the right sign and digits at degrees 15 and 16" {
+  (degree, digits) = each((15, "0.99893327575022581293"), (16, "0.99906234845257860127"))
+  ratio = whole(2).root(degree, limit).ratio_of([0, 2], [1, 0, 1])
+  expect ratio.digits(20) == digits and ratio.degree() == degree
+}
+
+test "a hyperbola has no point on its asymptote, where the axes have every point" {
+  hyperbola: List<List<Int>> = [[-1], [0, 1]]
+  expect whole(0).solve_curve(hyperbola, limit).is_empty()
+  expect root_of(2).solve_curve(hyperbola, limit).map(point => "{point.root}")
+    == ["0.707106... (a root of 2x^2 - 1)"]
+  expect whole(0).solve_curve([[], [0, 1]], limit) fails Undefined.zero_polynomial
+}
+
+test "a small negative number keeps its sign until every digit is cut off" {
+  x = root_of(2).neg().div(whole(10), limit)
+  expect "{x}" == "-0.141421... (a root of 50x^2 - 1)"
+  expect x.digits(0) == "0" and x.digits(0, :floor) == "-1"
+  expect x.floor() == int(-1) and x.ceil() == int(0)
+}
+
+test "places are counted from the point, however many digits come before it" {
+  tiny = root_of(2).add(root_of(3), limit).div(whole(10).pow(7), limit)
+  expect_printed(whole(1_000_000).add(tiny, limit), "1000000.0000003")
+  expect_printed(whole(1_000_000).sub(tiny, limit), "999999.9999996")
+}
+
+test "a repeated root at 0 is read, and its degree counts as written" {
+  expect_read_as("0.0... (a root of x^3)", whole(0), 3)
+  expect Real.parse("0.0... (a root of x^3)", 2) fails DegreeTooHigh { degree: 3, max_degree: 2 }
+}
