@@ -1,5 +1,5 @@
 import big
-import ./helpers { Basic, Capped, Small, Terms, int, poly }
+import ./helpers { Basic, Capped, FewTerms, Small, Terms, int, poly }
 import ./sturm { count_all_roots, count_roots, sign_at }
 
 const limit = 64
@@ -1056,12 +1056,11 @@ fn fewest_digits(x: Real, roots: [Real]) -> Text {
   signed_digits(x, places)
 }
 
-type MiddleTerms = List<Small> where 1 <= it.size <= 3
 type Shrinking = Int where 0 <= it <= 24
 
 test "each root prints the fewest places that no other has, however it was reached" (
   constant: Small,
-  terms: MiddleTerms,
+  terms: FewTerms,
   sixths: Small,
   places: Shrinking,
 ) {

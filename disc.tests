@@ -1,5 +1,5 @@
 import big { Integer }
-import ./helpers { Small, int, poly, product }
+import ./helpers { Small, between, int, poly, product }
 
 // A real root, or a pair of complex ones if `imaginary` isn't 0.
 data Point { real: Small, imaginary: Small }
@@ -12,10 +12,6 @@ fn Point.polynomial(self) -> Polynomial<Integer> {
 
 fn disc(center: Int, radius: Int, bits: Size = 0) -> Disc<Integer> {
   Disc { center: int(center), radius: int(radius), bits }
-}
-
-fn between(low: Int, high: Int) -> Interval<Integer> {
-  Interval { low: int(low), high: int(high), bits: 0 }
 }
 
 test "a count is never wrong, even from rough coefficients" (

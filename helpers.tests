@@ -2,6 +2,7 @@
 
 import big { Integer }
 import ./integral { Integral }
+import ./interval { Interval }
 import ./polynomial { Polynomial }
 
 pub fn int(n: Int) -> Integer { Integer.from_int(n) }
@@ -73,6 +74,10 @@ pub Capped is Integral {
 // A coefficient or a point that's small enough for generated values to coincide often.
 pub type Small = Int where -9 <= it <= 9
 
+pub fn between(low: Int, high: Int, bits: Size = 0) -> Interval<Integer> {
+  Interval { low: int(low), high: int(high), bits }
+}
+
 pub fn poly(coefficients: [Int]) -> Polynomial<Integer> { Polynomial.from_ints(coefficients) }
 
 pub fn product(factors: [Polynomial<Integer>]) -> Polynomial<Integer> {
@@ -82,6 +87,7 @@ pub fn product(factors: [Polynomial<Integer>]) -> Polynomial<Integer> {
 }
 
 pub type Terms = List<Small> where it.size <= 6
+pub type FewTerms = List<Small> where 1 <= it.size <= 3
 
 // Returns a polynomial of degree `terms.size + 1` that has no factors, by Eisenstein's criterion:
 // 2 divides every coefficient but the leading one, and 4 doesn't divide the constant.

@@ -1,11 +1,7 @@
 import big { Integer }
-import ./helpers { Metered, Small, Terms, int, irreducible, poly }
+import ./helpers { FewTerms, Metered, Small, Terms, between, int, irreducible, poly }
 import ./resultant { of_fraction, of_product, of_sum }
 import ./sturm { count_all_roots, count_roots }
-
-fn between(low: Int, high: Int, bits: Size = 0) -> Interval<Integer> {
-  Interval { low: int(low), high: int(high), bits }
-}
 
 fn expect_all_isolated(p: Polynomial<Integer>) {
   intervals = isolate_roots(p)
@@ -46,7 +42,7 @@ test "every real root gets its own interval" (constant: Small, terms: Terms, lea
 
 test "a search of an interval finds just its roots" (
   constant: Small,
-  terms: MiddleTerms,
+  terms: FewTerms,
   low: i8,
   width: u8,
 ) {
@@ -65,11 +61,9 @@ test "roots that are huge, tiny or very close are isolated" {
   expect_all_isolated(poly([-2, 4000, -2_000_000, 0, 0, 0, 0, 0, 0, 1]))
 }
 
-type MiddleTerms = List<Small> where 1 <= it.size <= 3
-
 // The roots of an irreducible polynomial, shrunk and moved to around sixths / 6. Some of those
 // points are cuts between halves, and some aren't.
-data Cluster { constant: Small, terms: MiddleTerms, sixths: Small, is_far: Bool }
+data Cluster { constant: Small, terms: FewTerms, sixths: Small, is_far: Bool }
 
 fn Cluster.shape(self) -> Polynomial<Integer> { irreducible(@constant, @terms, 0) }
 

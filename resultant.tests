@@ -1,9 +1,8 @@
 import big { Integer }
 import random
 import ./factoring/modular { next_prime }
-import ./helpers { Metered, Small, int, irreducible, poly, product }
+import ./helpers { FewTerms, Metered, Small, int, irreducible, poly, product }
 
-type Lower = List<Small> where 1 <= it.size <= 3
 type Leading = Int where 1 <= it <= 12
 
 // The resultant by its definition, as the determinant of Sylvester's matrix. Each argument lists
@@ -38,7 +37,12 @@ fn choose(n: Int, k: Int) -> Int {
   if k == 0 { 1 } else { choose(n - 1, k - 1) * n / k }
 }
 
-test "a sum's polynomial is Sylvester's resultant" (a: Lower, b: Lower, s: Leading, t: Leading) {
+test "a sum's polynomial is Sylvester's resultant" (
+  a: FewTerms,
+  b: FewTerms,
+  s: Leading,
+  t: Leading,
+) {
   p: List<Int> = a + [s]
   q: List<Int> = b + [t]
   at_x_minus_y = List.filled_by(q.size, j => {
@@ -49,8 +53,8 @@ test "a sum's polynomial is Sylvester's resultant" (a: Lower, b: Lower, s: Leadi
 }
 
 test "a product's polynomial is Sylvester's resultant" (
-  a: Lower,
-  b: Lower,
+  a: FewTerms,
+  b: FewTerms,
   s: Leading,
   t: Leading,
 ) {
@@ -63,23 +67,28 @@ test "a product's polynomial is Sylvester's resultant" (
 expect of_negation(poly([-2, 5, 7, 1])) == poly([2, 5, -7, 1])
 expect of_reciprocal(poly([-2, 5, 7, 1])) == poly([-1, -7, -5, 2])
 
-test "a power's polynomial is Sylvester's resultant" (a: Lower, s: Leading) {
+test "a power's polynomial is Sylvester's resultant" (a: FewTerms, s: Leading) {
   p: List<Int> = a + [s]
   exponent = each(1..5)
   x_minus_power = [poly([0, 1])].list() + List.filled(exponent - 1, poly([])) + [poly([-1])]
   expect of_power(poly(p), u64(exponent)) == sylvester(constants(p), x_minus_power)
 }
 
-test "a value's polynomial is Sylvester's resultant" (a: Lower, b: Lower, s: Leading, t: Leading) {
+test "a value's polynomial is Sylvester's resultant" (
+  a: FewTerms,
+  b: FewTerms,
+  s: Leading,
+  t: Leading,
+) {
   p: List<Int> = a + [s]
   q: List<Int> = b + [t]
   q_minus_x = [poly([q[0], -1])].list() + constants(q[1..])
   expect of_value(poly(p), Reduced.new(poly(q), poly(p))) == sylvester(constants(p), q_minus_x)
 }
 
-type Curve = List<Lower> where 2 <= it.size <= 4
+type Curve = List<FewTerms> where 2 <= it.size <= 4
 
-test "a curve's polynomial is Sylvester's resultant" (constant: Small, a: Lower, curve: Curve) {
+test "a curve's polynomial is Sylvester's resultant" (constant: Small, a: FewTerms, curve: Curve) {
   p = irreducible(constant, a[1..], a[0])
   terms = curve.map(each => Term { number: 0, value: Reduced.new(poly(each), p) })
   if terms[terms.size - 1].value.is_zero() { return }
@@ -98,9 +107,23 @@ type Ratio = (Int, Denominator)
 type Denominator = Int where it >= 1
 type Ratios = List<Ratio> where 1 <= it.size <= 5
 
+fn line(numerator: Integer, denominator: Integer) -> Polynomial<Integer> {
+  Polynomial.new([numerator.neg(), denominator])
+}
+
+fn with_roots(roots: [Ratio]) -> Polynomial<Integer> {
+  product(roots.map(((n, d)) => line(int(n), int(d))))
+}
+
+// Returns this many fractions, of which some are often equal.
+fn draw_roots(count: Int, seed: u64) -> List<Ratio> {
+  var rng = random.new(seed)
+  List.filled_by(count, _ => (rng.below(19) - 9, 1 + rng.below(4)))
+}
+
 fn expect_roots_combine(left: [Ratio], right: [Ratio]) {
-  p = product(left.map(((n, d)) => line(int(n), int(d))))
-  q = product(right.map(((n, d)) => line(int(n), int(d))))
+  p = with_roots(left)
+  q = with_roots(right)
   var sums = poly([1]), products = poly([1])
   for (a, b) in left {
     for (c, d) in right {
@@ -116,25 +139,11 @@ fn expect_roots_combine(left: [Ratio], right: [Ratio]) {
   expect of_value(p, Reduced.new(poly([0, 0, 0, 1]), p)) == cubes.primitive()
 }
 
-fn line(numerator: Integer, denominator: Integer) -> Polynomial<Integer> {
-  Polynomial.new([numerator.neg(), denominator])
-}
-
 test "a resultant's roots are those of its operands, combined" (left: Ratios, right: Ratios) {
   expect_roots_combine(left, right)
 }
 
-// Returns this many fractions, of which some are often equal.
-fn draw_roots(count: Int, seed: u64) -> List<(Int, Int)> {
-  var rng = random.new(seed)
-  List.filled_by(count, _ => (rng.below(19) - 9, 1 + rng.below(4)))
-}
-
-fn with_roots(roots: [(Int, Int)]) -> Polynomial<Integer> {
-  product(roots.map(((n, d)) => line(int(n), int(d))))
-}
-
-fn expect_values(roots: [(Int, Int)], q: Polynomial<Integer>) {
+fn expect_values(roots: [Ratio], q: Polynomial<Integer>) {
   values = roots.map(((n, d)) => {
     line(q.scaled_value(int(n), int(d)), int(d).pow(max(q.degree(), 0)))
   })
@@ -155,7 +164,7 @@ test "a value's polynomial is right when a denominator rules out the first prime
 }
 
 // Expects the polynomial to have each ratio as a root, and no other.
-fn expect_ratios(roots: [(Int, Int)], upper: Polynomial<Integer>, lower: Polynomial<Integer>) {
+fn expect_ratios(roots: [Ratio], upper: Polynomial<Integer>, lower: Polynomial<Integer>) {
   var ratios = List<Polynomial<Integer>>()
   for (n, d) in roots {
     above = upper.scaled_value(int(n), int(d)).mul(int(d).pow(max(lower.degree(), 0)))
@@ -212,9 +221,7 @@ test "an equation's resultant is the product of the related equations" (
   slopes: FewRatios,
   tops: FewRatios,
 ) {
-  minimals = [constants, slopes, tops].map(roots => {
-    product(roots.map(((n, d)) => line(int(n), int(d)))).primitive()
-  })
+  minimals = [constants, slopes, tops].map(roots => with_roots(roots).primitive())
 
   // The equation is (w^2 + 1)y^3 + uy^2 + vy + u, whose top is never 0.
   terms = [(0, poly([0, 1])), (1, poly([0, 1])), (0, poly([0, 1])), (2, poly([1, 0, 1]))].map(

@@ -1,19 +1,9 @@
 // Runs the package on large inputs. The expected digits come from Python's decimal and mpmath.
 
 import algebraic { DegreeTooHigh, Real, Unreadable }
+import ./answer { check }
 
 const limit = 256
-
-type WrongAnswer { name: Text }
-
-WrongAnswer is Shown {
-  fn text(self) -> LogLine { "wrong answer for {@name}" }
-}
-
-fn check(name: Str, is_right: Bool) {
-  if not is_right { fail WrongAnswer { name } }
-  Console.print("ok: {name}")
-}
 
 fn sum_of_square_roots(squares: [Int]) -> Real {
   var total = Real.from_int(0)

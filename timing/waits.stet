@@ -5,18 +5,11 @@ import algebraic { Real }
 import big { Integer }
 import random
 import tasks
-
-type WrongAnswer { name: Text }
-
-WrongAnswer is Shown {
-  fn text(self) -> LogLine { "wrong answer for {@name}" }
-}
+import ../test/answer
 
 fn check<E: Copy>(name: Str, most: Duration, is_right: concurrent fn() -> Bool fails E) {
   Console.print("{name}, within {most}")
-  if not tasks.isolated(limits: tasks.Limits { cpu: :total(most) }, () => is_right()) {
-    fail WrongAnswer { name }
-  }
+  answer.check(name, tasks.isolated(limits: tasks.Limits { cpu: :total(most) }, () => is_right()))
 }
 
 // A daily interest rate.
