@@ -17,6 +17,7 @@ import ./proofs/root { Root, floor_gives_rounding, floors_give_order, is_one_poi
 import ./reduced { Reduced }
 import ./resultant { Term }
 import ./rounding { cut_off, rounds_up, with_point }
+import ./square_free { square_free }
 
 // The one root that a polynomial has in an interval. The polynomial is primitive and irreducible,
 // so it's the number's minimal polynomial, and equal numbers have the same one.
@@ -275,7 +276,7 @@ pub fn Algebraic.pow(self, exponent: Int) -> Algebraic<I> fails Undefined {
   // degree is lower, saves working that power out.
   own_stride = base.polynomial.stride()
   stride = own_stride.gcd(Int(count % u64(own_stride)))
-  minimal = resultant.of_power(base.polynomial.deflated(stride), count / u64(stride)).square_free()
+  minimal = square_free(resultant.of_power(base.polynomial.deflated(stride), count / u64(stride)))
   single_out([minimal], bits => base.enclosure(bits).pow(count))
 }
 
@@ -345,7 +346,7 @@ fn Algebraic.candidates(
   claim every candidate in result { candidate.degree() <= eliminated.degree() }
 
   // A fraction only shifts or scales the other's roots, so there's just one factor to find.
-  if @degree() == 1 or other.degree() == 1 { return [eliminated.square_free()] }
+  if @degree() == 1 or other.degree() == 1 { return [square_free(eliminated)] }
   irreducible_factors(eliminated)
 }
 
@@ -405,7 +406,7 @@ pub fn Algebraic.value_of_big(self, coefficients: [I]) -> Algebraic<I> {
 
   // The resultant is a power of the result's minimal polynomial, and a stride helps as in `pow`.
   stride = @polynomial.stride().gcd(value.written.stride())
-  minimal = resultant.of_value(@polynomial.deflated(stride), value.deflated(stride)).square_free()
+  minimal = square_free(resultant.of_value(@polynomial.deflated(stride), value.deflated(stride)))
   single_out([minimal], bits => value.enclosure(@enclosure(bits)))
 }
 
@@ -433,7 +434,7 @@ pub fn Algebraic.ratio_of_big(self, upper: [I], lower: [I]) -> Algebraic<I> fail
     dividend.deflated(stride),
     divisor.deflated(stride),
   )
-  single_out([eliminated.square_free()], bits => {
+  single_out([square_free(eliminated)], bits => {
     near = @enclosure(bits)
     dividend.enclosure(near).mul(try divisor.enclosure(near).reciprocal())
   })

@@ -1,8 +1,8 @@
 // Builds long integers from their residues modulo many small primes, by the Chinese remainder
 // theorem. The work for each prime can then be done in machine integers.
 
-import ./factoring/modular { Modular, next_prime }
 import ./integral { Integral, centered_mod }
+import ./modular { Modular, next_prime }
 import ./word { Word, modulo }
 
 // Returns `count` integers whose magnitudes are at most 2^bits, given a way to find them modulo a

@@ -13,6 +13,7 @@ import ./proofs/descartes { Fraction }
 import ./reduced { Reduced }
 import ./resultant
 import ./rounding { rounds_up }
+import ./square_free { square_free }
 
 // Most claims begin with `if I.is_proved`, so without this they could all say nothing.
 pub proof fn claims_apply_to_big_integers(n: Integer) {
@@ -33,7 +34,7 @@ pub fn refusal_comes_first(x: Real, call: Call, max_degree: DegreeLimit) {
       and resultant.of_negation never called
       and resultant.of_reciprocal never called
       and irreducible_factors never called
-      and Polynomial.square_free never called
+      and square_free never called
       and Polynomial.primitive never called
   }
 

@@ -1,8 +1,8 @@
 // Arithmetic on fractions that never lets them grow. Each is held as the integer nearest to 0 that
 // it's equal to modulo a power of a prime.
 
-import ./factoring/modular { Modular, next_prime }
 import ./integral { Integral, centered_mod, power }
+import ./modular { Modular, next_prime }
 
 // The modulus's length is kept, since a user's integer type may be slow to measure it.
 pub type Residues<I: Integral> { prime: I, modulus: I, modulus_bits: Size }

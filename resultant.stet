@@ -10,13 +10,13 @@
 // At a high degree, a value or a ratio is worked out modulo many small primes instead.
 
 import ./chinese { from_residues }
-import ./factoring/modular { Modular }
 import ./integral { Integral, dot, negated, power, repeated_product }
 import ./isolate { translate }
+import ./modular { Modular, polynomial_modulo }
 import ./polynomial { Polynomial, stretch }
 import ./reduced { Reduced }
 import ./residues { Residues }
-import ./word { Word, modulo, polynomial_modulo }
+import ./word { Word, modulo }
 
 // Returns the primitive polynomial whose one root is numerator / denominator.
 pub fn of_fraction<I: Integral>(numerator: I, denominator: I) -> Polynomial<I> {

@@ -1,7 +1,8 @@
 import big { Integer }
 import random
-import ./factoring/modular { next_prime }
 import ./helpers { FewTerms, Metered, Small, int, irreducible, poly, product }
+import ./modular { next_prime }
+import ./square_free { square_free }
 
 type Leading = Int where 1 <= it <= 12
 
@@ -174,8 +175,8 @@ fn expect_ratios(roots: [Ratio], upper: Polynomial<Integer>, lower: Polynomial<I
   }
 
   p = with_roots(roots)
-  expect of_ratio(p, Reduced.new(upper, p), Reduced.new(lower, p)).square_free()
-    == product(ratios).square_free()
+  expect square_free(of_ratio(p, Reduced.new(upper, p), Reduced.new(lower, p)))
+    == square_free(product(ratios))
 }
 
 test "a ratio's polynomial is right when both parts are lines in one polynomial" (

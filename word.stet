@@ -1,9 +1,7 @@
 // Machine integers, for arithmetic modulo a small prime. The numbers there stay near
 // degree * prime^2, so they don't need the user's slower type.
 
-import ./factoring/modular { Modular }
 import ./integral { Integral }
-import ./polynomial { Polynomial }
 
 pub data Word { value: Int }
 
@@ -20,19 +18,4 @@ pub Word is Integral {
 
 pub fn modulo<I: Integral>(n: I, prime: Int) -> Word {
   Word { value: n.floor_mod(I.from_int(prime)).to_int() else panic("it's below the prime") }
-}
-
-pub fn polynomial_modulo<I: Integral>(polynomial: Polynomial<I>, prime: Int) -> Polynomial<Word> {
-  Polynomial.new(polynomial.coefficients.map(coefficient => modulo(coefficient, prime)))
-}
-
-// Returns the polynomial's monic multiple modulo the prime, or none if the prime lowers its degree
-// or leaves it with a repeated factor.
-pub fn square_free_modulo<I: Integral>(polynomial: Polynomial<I>, prime: Int) -> Polynomial<Word>? {
-  reduced = polynomial_modulo(polynomial, prime)
-  if reduced.degree() < polynomial.degree() { return none }
-
-  field = Modular { modulus: Word { value: prime } }
-  monic = field.monic(reduced)
-  if field.gcd(monic, monic.derivative()).degree() > 0 { none } else { monic }
 }

@@ -5,10 +5,11 @@
 // subsets instead.
 
 import ../integral { Integral, centered_mod, dot, power, power_of_two }
+import ../modular { Modular }
 import ../polynomial { Polynomial }
+import ../square_free { square_free }
 import ./lattice { keep_short }
 import ./lift { lift }
-import ./modular { Modular }
 import ./split { Splitting, split }
 
 // Returns each irreducible factor once, in its primitive form. A constant has none.
@@ -16,7 +17,7 @@ pub fn irreducible_factors<I: Integral>(polynomial: Polynomial<I>) -> List<Polyn
   require not polynomial.is_zero()
   claim every factor in result { factor.degree() <= polynomial.degree() }
 
-  simple = polynomial.square_free()
+  simple = square_free(polynomial)
   if simple.degree() == 0 { return [] }
   if simple.degree() == 1 { return [simple] }
 

@@ -1,8 +1,8 @@
 // Hensel lifting, which turns a factor modulo a prime into one modulo a power of that prime.
 
 import ../integral { Integral, power }
+import ../modular { Modular }
 import ../polynomial { Polynomial }
-import ./modular { Modular }
 
 // Returns the monic factor modulo prime^exponent that agrees with `factor` modulo the prime.
 pub fn lift<I: Integral>(

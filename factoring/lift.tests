@@ -1,8 +1,9 @@
 import ../helpers { Terms, int, poly, product }
+import ../square_free { square_free }
 import ./split { split }
 
 test "lifted factors multiply back modulo the prime's power" (terms: Terms) {
-  p = poly(terms + [6]).square_free()
+  p = square_free(poly(terms + [6]))
   if p.degree() == 0 { return }
 
   (splitting, exponent) = (split(p), each(1, 2, 3, 16, 77))

@@ -2,9 +2,10 @@
 
 import random
 import ../integral { Integral }
+import ../modular { Modular, next_prime }
 import ../polynomial { Polynomial }
-import ../word { Word, square_free_modulo }
-import ./modular { Modular, next_prime }
+import ../square_free { square_free_modulo }
+import ../word { Word }
 
 // The factors are monic, all different, and can't be factored further modulo the prime.
 pub data Splitting<I: Integral> { prime: Int, factors: List<Polynomial<I>> }

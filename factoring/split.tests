@@ -1,5 +1,6 @@
 import big { Integer }
 import ../helpers { Terms, int, poly, product }
+import ../square_free { square_free }
 
 // Tries every monic divisor of up to half the degree.
 fn has_factor(p: Polynomial<Integer>, prime: Int) -> Bool {
@@ -16,7 +17,7 @@ fn has_factor(p: Polynomial<Integer>, prime: Int) -> Bool {
 }
 
 test "the factors multiply back, and have none of their own" (terms: Terms) {
-  p = poly(terms + [6]).square_free()
+  p = square_free(poly(terms + [6]))
   if p.degree() == 0 { return }
 
   splitting = split(p)

@@ -1,4 +1,4 @@
-import ../helpers { Terms, int, poly }
+import ./helpers { Terms, int, poly }
 
 test "a division can be multiplied back" (dividend: Terms, lower_terms: Terms) {
   ring = Modular { modulus: int(each(7, 36)) }

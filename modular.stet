@@ -1,7 +1,8 @@
 // Arithmetic on polynomials whose coefficients are taken modulo an integer.
 
-import ../integral { Integral, repeated_product }
-import ../polynomial { Polynomial }
+import ./integral { Integral, repeated_product }
+import ./polynomial { Polynomial }
+import ./word { Word, modulo }
 
 // Every method returns coefficients from 0 to modulus - 1.
 pub data Modular<I: Integral> { modulus: I }
@@ -90,6 +91,10 @@ pub fn Modular.inverse(self, p: Polynomial<I>, divisor: Polynomial<I>) -> Polyno
 pub fn Modular.reciprocal(self, n: I) -> I {
   prime = @modulus.to_int() else panic("a prime modulus is small")
   repeated_product(I.from_int(1), n, u64(prime - 2), (a, b) => a.mul(b).floor_mod(@modulus))
+}
+
+pub fn polynomial_modulo<I: Integral>(polynomial: Polynomial<I>, prime: Int) -> Polynomial<Word> {
+  Polynomial.new(polynomial.coefficients.map(coefficient => modulo(coefficient, prime)))
 }
 
 pub fn next_prime(after: Int) -> Int {
