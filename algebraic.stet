@@ -931,7 +931,8 @@ fn roots_of_factor_near<I: Integral>(factor: Polynomial<I>, cell: Cell<I>) -> Li
   claim every root in result { root.degree() == factor.degree() }
 
   if factor.degree() == 1 { return [rational(factor)] }
-  cell.isolate_roots(factor).map(interval => checked(factor, interval) else panic("it's isolated"))
+  cell.isolate_roots_near(factor)
+    .map(interval => checked(factor, interval) else panic("it's isolated"))
 }
 
 // Says whether the number has this sign, and its magnitude times a positive scale has this floor.

@@ -22,7 +22,7 @@ pub fn Cell.most_roots(self, polynomial: Polynomial<I>) -> Size {
 
 // Returns an interval around each root in the cell, or around one root that may be just outside it.
 // The polynomial mustn't have a repeated root, or a rational one.
-pub fn Cell.isolate_roots(self, polynomial: Polynomial<I>) -> List<Interval<I>> {
+pub fn Cell.isolate_roots_near(self, polynomial: Polynomial<I>) -> List<Interval<I>> {
   // A rough interval is usually enough. It's quicker to search if the cell has many places, and it
   // doesn't give the number huge bounds, which would slow each later call.
   var bits = 8

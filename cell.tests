@@ -22,7 +22,7 @@ test "each root in a cell gets its own interval" (constant: Small, terms: Terms,
   scale = int(10).pow(each(1, 6, 9))
   for step in -1..=1 {
     cell = Cell { low: scale.mul_int(sixths).floor_div(int(6)).add_int(step), scale }
-    intervals = cell.isolate_roots(p)
+    intervals = cell.isolate_roots_near(p)
     expect intervals.sum(interval => count_shared(p, interval, cell))
       == count_roots(p.coefficients, cell.low, cell.low.add_int(1), scale)
 
@@ -46,5 +46,5 @@ test "a cell far beyond every root is refused without a search" {
   // The rule of signs would need integers of 200 million digits here.
   p = poly([-2].list() + List.filled(1_999, 0) + [1])
   cell = Cell { low: int(each(-1, 1)).shl(330_000), scale: int(each(10, 1_000_000)) }
-  expect cell.isolate_roots(p).is_empty()
+  expect cell.isolate_roots_near(p).is_empty()
 }

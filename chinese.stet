@@ -15,8 +15,8 @@ pub fn from_residues<I: Integral>(
 ) -> List<I> {
   claim result.size == count
 
-  var images = List<Image>(), prime = max(count, 1 << prime_bits)
-  while images.size * prime_bits <= bits {
+  var images = List<Image>(), prime = max(count, 1 << word_prime_bits)
+  while images.size * word_prime_bits <= bits {
     prime = next_prime(prime)
     if modulo(denominator, prime).sign() == 0 { continue }
     images.push(Image { prime, residues: residues_at(prime) })
@@ -26,8 +26,9 @@ pub fn from_residues<I: Integral>(
   List.filled_by(count, i => centered_mod(sums[i], modulus))
 }
 
-// Each prime is above 2^prime_bits. Larger ones would leave a Word less room for sums of products.
-const prime_bits = 24
+// Each prime is above 2^word_prime_bits. Larger ones would leave a Word less room for sums of
+// products.
+const word_prime_bits = 24
 
 data Image { prime: Int, residues: List<Word> }
 

@@ -1,6 +1,9 @@
 import big { Integer }
 import ./helpers { int }
 
+// The first prime that `from_residues` tries.
+pub fn first_word_prime() -> Int { next_prime(1 << word_prime_bits) }
+
 fn rebuilt(numbers: [Integer], bits: Size, denominator: Integer) -> List<Integer> {
   from_residues(numbers.size, bits, denominator, prime => {
     expect not denominator.floor_mod(int(prime)).is_zero()
@@ -20,7 +23,7 @@ test "an integer at the bound keeps its sign" {
 }
 
 test "the denominator's factors are passed over" {
-  first = next_prime(1 << prime_bits)
+  first = first_word_prime()
   denominator = int(first).mul_int(next_prime(next_prime(first)))
   expect rebuilt([int(-7).pow(51)], 150, denominator) == [int(-7).pow(51)]
 }

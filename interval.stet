@@ -43,17 +43,17 @@ pub fn Interval.halves(self) -> (Interval<I>, Interval<I>) {
   )
 }
 
-// Cuts the interval into 2^leap cells, and returns the one or two that touch a cut. The cuts are
+// Cuts the interval into 2^leap pieces, and returns the one or two that touch a cut. The cuts are
 // numbered from 0 at the low end to 2^leap at the high end.
 pub fn Interval.around_cut(self, cut: I, leap: Size) -> Interval<I> {
   first = if cut.sign() == 0 { cut } else { plus(cut, -1) }
   last = if cut.compare(power_of_two(leap)) == 0 { cut } else { plus(cut, 1) }
 
   origin = @low.shl(leap)
-  cell = @high.sub(@low)
+  piece_width = @high.sub(@low)
   Interval {
-    low: origin.add(first.mul(cell)),
-    high: origin.add(last.mul(cell)),
+    low: origin.add(first.mul(piece_width)),
+    high: origin.add(last.mul(piece_width)),
     bits: @bits + leap,
   }
 }

@@ -170,7 +170,7 @@ fn close_in<I: Integral>(
   }
 }
 
-// Cuts the interval into 2^leap cells, and returns the cut where Newton's method expects a root
+// Cuts the interval into 2^leap pieces, and returns the cut where Newton's method expects a root
 // that's repeated `count` times, or none if that isn't between the ends.
 fn newton_cut<I: Integral>(
   polynomial: Polynomial<I>,

@@ -41,7 +41,7 @@ fn Bracket.new(polynomial: Polynomial<I>, take interval: Interval<I>) -> Bracket
 
 fn Bracket.has_root(self) -> Bool { @at_low.sign() != @at_high.sign() }
 
-// Cuts the interval into 2^leap cells, and returns those that touch the cut nearest to where a
+// Cuts the interval into 2^leap pieces, and returns those that touch the cut nearest to where a
 // straight line between the ends would cross zero.
 fn Bracket.secant_guess(self, leap: Size) -> Interval<I> {
   drop = @at_low.sub(@at_high)

@@ -10,9 +10,9 @@ pub type Residues<I: Integral> { prime: I, modulus: I, modulus_bits: Size }
 // Returns residues that can be divided by any factor of `denominator`, and by each count up to
 // `highest_count`. An integer whose magnitude is at most 2^bits is its own residue.
 pub fn Residues.new(denominator: I, highest_count: Int, bits: Size) -> Residues<I> {
-  var prime = next_prime(max(highest_count, 1 << prime_bits))
+  var prime = next_prime(max(highest_count, 1 << base_prime_bits))
   while denominator.floor_mod(I.from_int(prime)).sign() == 0 { prime = next_prime(prime) }
-  modulus = power(I.from_int(prime), u64(bits / prime_bits + 1))
+  modulus = power(I.from_int(prime), u64(bits / base_prime_bits + 1))
   Residues { prime: I.from_int(prime), modulus_bits: modulus.bit_length(), modulus }
 }
 
@@ -20,8 +20,8 @@ pub fn Residues.of_prime(prime: I) -> Residues<I> {
   Residues { prime, modulus: prime, modulus_bits: prime.bit_length() }
 }
 
-// The prime is above 2^prime_bits, so each factor of the modulus adds at least this many bits.
-const prime_bits = 8
+// The prime is above 2^base_prime_bits, so each factor of the modulus adds at least this many bits.
+const base_prime_bits = 8
 
 pub fn Residues.reduce(self, take n: I) -> I {
   if n.bit_length() + 1 < @modulus_bits { return n }

@@ -1,7 +1,8 @@
 import big { Integer }
 import random
+import ./chinese { first_word_prime }
 import ./helpers { FewTerms, Metered, Small, int, irreducible, poly, product }
-import ./modular { next_prime }
+import ./residues { first_base_primes }
 import ./square_free { square_free }
 
 type Leading = Int where 1 <= it <= 12
@@ -161,7 +162,7 @@ test "a value's polynomial is right at a high degree, however the leaps divide i
 }
 
 test "a value's polynomial is right when a denominator rules out the first prime" {
-  expect_values(draw_roots(high_degree, 1) + [(1, next_prime(1 << 24))], poly(List.filled(40, 1)))
+  expect_values(draw_roots(high_degree, 1) + [(1, first_word_prime())], poly(List.filled(40, 1)))
 }
 
 // Expects the polynomial to have each ratio as a root, and no other.
@@ -206,12 +207,15 @@ test "any ratio's polynomial is right, on either side of the high degree" (
 }
 
 test "a ratio's polynomial is right when its lower one is 0 modulo the first prime" {
-  lower = poly([next_prime(1 << 24) - 1, 1])
+  lower = poly([first_word_prime() - 1, 1])
   expect_ratios(draw_roots(high_degree, 1) + [(1, 1)], poly([1, 0, 1]), lower)
 }
 
 test "a resultant is right when its degree or a denominator rules out the first primes" {
-  expect_roots_combine([(1, 257 * 263), (-2, 271)], [(3, 269), (5, 1)])
+  (first, second, third, fourth) = first_base_primes()
+  expect_roots_combine([(1, first * second), (-2, fourth)], [(3, third), (5, 1)])
+
+  expect 17 * 16 > fourth
   expect_roots_combine(List.filled(17, (2, 3)), List.filled(16, (-1, 5)))
 }
 
@@ -245,12 +249,16 @@ test "an equation's resultant is the product of the related equations" (
 }
 
 test "an equation's resultant is right when its top rules out the first primes" {
-  p = poly([-2, 0, 263])
-  terms = [poly([0, 1]), poly([257 * 269])].map(q => Term { number: 0, value: Reduced.new(q, p) })
-  expect of_equation([p], terms) == poly([-2, 0, 263 * (257 * 269).pow(2)])
+  (first, second, third, _) = first_base_primes()
+  p = poly([-2, 0, second])
+  terms =
+    [poly([0, 1]), poly([first * third])].map(q => Term { number: 0, value: Reduced.new(q, p) })
+  expect of_equation([p], terms) == poly([-2, 0, second * (first * third).pow(2)])
 }
 
 test "an equation's resultant is right when its degree rules out the first primes" {
+  expect 2 * 140 > first_base_primes().3
+
   // The equation is √2 + y + y^2 + … + y^140.
   (p, tail) = (poly([-2, 0, 1]), poly([0].list() + List.filled(140, 1)))
   written = [poly([0, 1])].list() + List.filled(140, poly([1]))
