@@ -4,7 +4,8 @@
 import ./integral { Integral, ceil_div, plus }
 import ./interval { Interval }
 import ./isolate { is_beyond_roots, isolate_roots_in, most_roots }
-import ./polynomial { Polynomial, stretch }
+import ./polynomial { Polynomial }
+import ./variable { roots_scaled }
 
 // The numbers between low / scale and (low + 1) / scale. If the scale is a power of ten, they're
 // those that have one sign and the same digits to that place.
@@ -50,11 +51,8 @@ fn Cell.rounded_out(self, bits: Size) -> Interval<I> {
 // the scale.
 fn Cell.magnified(self) -> Interval<I> { Interval { low: @low, high: plus(@low, 1), bits: 0 } }
 
-// Returns the polynomial whose roots are these times the scale.
 fn Cell.magnify(self, polynomial: Polynomial<I>) -> Polynomial<I> {
-  var from_top = polynomial.coefficients.reversed()
-  stretch(edit from_top, @scale)
-  Polynomial.new(from_top.reversed())
+  Polynomial.new(roots_scaled(polynomial.coefficients, @scale))
 }
 
 // Divides an interval around a magnified root by the scale. Its ends are rounded inward, so that it

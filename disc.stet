@@ -5,8 +5,8 @@
 
 import ./integral { Integral, magnitude }
 import ./interval { Interval }
-import ./isolate { translate }
-import ./polynomial { Polynomial, stretch }
+import ./polynomial { Polynomial }
+import ./variable { roots_scaled_by_bits, stretch, translate }
 
 // The complex numbers that are less than radius / 2^bits from center / 2^bits.
 pub data Disc<I: Integral> { center: I, radius: I, bits: Size }
@@ -28,8 +28,8 @@ pub fn Disc.count_roots(self, polynomial: Polynomial<I>) -> Size? {
 pub fn Disc.count_roots_within(self, coefficients: [Interval<I>]) -> Size? {
   require every coefficient in coefficients { coefficient.bits == coefficients[0].bits }
 
-  widths = Polynomial.new(@rescaled(coefficients.map(each => each.high.sub(each.low))))
-  error = widths.scaled_value(magnitude(@center).add(@radius), I.from_int(1))
+  widths = roots_scaled_by_bits(coefficients.map(each => each.high.sub(each.low)), @bits)
+  error = Polynomial.new(widths).scaled_value(magnitude(@center).add(@radius), I.from_int(1))
   @dominant_power(coefficients.map(each => each.low), error)
 }
 
@@ -41,16 +41,12 @@ pub fn Disc.has_one_root(self, polynomials: [Polynomial<I>]) -> Bool {
 }
 
 fn Disc.dominant_power(self, coefficients: [I], error: I) -> Size? {
-  var terms = @rescaled(coefficients)
+  // Change the variable so that the disc has its center at 0, and a radius of 1.
+  var terms = roots_scaled_by_bits(coefficients, @bits)
   translate(edit terms, @center)
   stretch(edit terms, @radius)
 
   var total = copy error
   for term in terms { total = total.add(magnitude(term)) }
   terms.find_where(term => magnitude(term).shl(1).compare(total) > 0)
-}
-
-// Changes the variable to count in units of 1 / 2^bits, and keeps the coefficients whole.
-fn Disc.rescaled(self, coefficients: [I]) -> List<I> {
-  List.filled_by(coefficients.size, i => coefficients[i].shl(@bits * (coefficients.size - 1 - i)))
 }

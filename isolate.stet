@@ -3,9 +3,9 @@
 import big
 import ./integral { Integral, exact_values, magnitude, nearest_div, negated, power_of_two, sign_of }
 import ./interval { Interval }
-import ./polynomial { Polynomial, stretch }
+import ./polynomial { Polynomial }
 import ./proofs/descartes { changes_sign_once, crosses_once, has_nonzero_ends, never_returns_to }
-import ./proofs/substitution { divided, shrunk, translated }
+import ./variable { roots_scaled_by_bits, stretch, translate }
 
 // Returns true only if the polynomial has exactly one root in the interval, and changes its sign
 // there. It's true of every small enough interval around a root that isn't repeated.
@@ -39,17 +39,7 @@ pub fn most_roots<I: Integral>(polynomial: Polynomial<I>, interval: Interval<I>)
   claim if I.is_proved and result == 1 and has_nonzero_ends(opened) { changes_sign_once(opened) }
 
   // Change the variable so that the interval runs from 0 to 1.
-  var terms = copy polynomial.coefficients
-  for i, term in polynomial.coefficients {
-    invariant if I.is_proved {
-      every j in 0..i { terms[j].exact_value() == shrunk(polynomial.terms(), d)[j] }
-    }
-
-    proof substitution.exponents_multiply(2, interval.bits, polynomial.degree() - i)
-    terms[i] = term.shl(interval.bits * (polynomial.degree() - i))
-  }
-
-  prove if I.is_proved { exact_values(terms) == shrunk(polynomial.terms(), d) }
+  var terms = roots_scaled_by_bits(polynomial.coefficients, interval.bits)
   translate(edit terms, interval.low)
   stretch(edit terms, interval.high.sub(interval.low))
 
@@ -57,29 +47,6 @@ pub fn most_roots<I: Integral>(polynomial: Polynomial<I>, interval: Interval<I>)
   terms.reverse()
   translate(edit terms, I.from_int(1))
   sign_changes(terms)
-}
-
-// Replaces x with x + offset.
-pub fn translate<I: Integral>(edit terms: [I], offset: I) {
-  spec shift = offset.exact_value()
-  spec expected = translated(exact_values(old terms), shift)
-  claim if I.is_proved { exact_values(terms) == expected }
-
-  for done in 1..terms.size {
-    invariant if I.is_proved {
-      exact_values(terms)[..done - 1] + translated(exact_values(terms)[done - 1..], shift)
-        == expected
-    }
-
-    spec start = exact_values(terms)
-    for i in reverse done..terms.size {
-      invariant if I.is_proved {
-        exact_values(terms) == start[..i - 1] + divided(start[i - 1..], shift)
-      }
-
-      terms[i - 1] = terms[i - 1].add(terms[i].mul(offset))
-    }
-  }
 }
 
 fn sign_changes<I: Integral>(terms: [I]) -> Size {

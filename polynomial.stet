@@ -2,7 +2,7 @@
 
 import big
 import ./integral { Integral, exact_values, magnitude, negated }
-import ./proofs/substitution { evaluate, stretched }
+import ./proofs/substitution { evaluate }
 
 // The coefficients start with the constant term. The last one isn't 0, so the zero polynomial has
 // none.
@@ -102,23 +102,6 @@ pub fn Polynomial.deflated(self, stride: Int) -> Polynomial<I> {
   Polynomial.new(
     List.filled_by(@coefficients.size.ceil_div(stride), i => @coefficients[i * stride])
   )
-}
-
-// Replaces x with x * factor, in a polynomial's coefficients.
-pub fn stretch<I: Integral>(edit terms: [I], factor: I) {
-  spec expected = stretched(exact_values(old terms), factor.exact_value())
-  claim if I.is_proved { exact_values(terms) == expected }
-
-  var scale = I.from_int(1)
-  for i in 0..terms.size {
-    invariant if I.is_proved { scale.exact_value() == big.power(factor.exact_value(), i) }
-    invariant if I.is_proved {
-      every j in 0..i { terms[j].exact_value() == expected[j] }
-    }
-
-    terms[i] = terms[i].mul(scale)
-    scale = scale.mul(factor)
-  }
 }
 
 // Returns the value at numerator / denominator, times denominator^degree to make it whole.

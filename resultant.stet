@@ -11,11 +11,11 @@
 
 import ./chinese { from_residues }
 import ./integral { Integral, dot, negated, power, repeated_product }
-import ./isolate { translate }
 import ./modular { Modular, polynomial_modulo }
-import ./polynomial { Polynomial, stretch }
+import ./polynomial { Polynomial }
 import ./reduced { Reduced }
 import ./residues { Residues }
+import ./variable { roots_scaled, stretch, translate }
 import ./word { Word, modulo }
 
 // Returns the primitive polynomial whose one root is numerator / denominator.
@@ -154,9 +154,7 @@ pub fn of_ratio<I: Integral>(
 fn of_line<I: Integral>(p: Polynomial<I>, a: I, b: I, c: I) -> Polynomial<I> {
   claim result.degree() <= p.degree()
 
-  var terms = p.coefficients.reversed()
-  stretch(edit terms, b)
-  terms.reverse()
+  var terms = roots_scaled(p.coefficients, b)
   translate(edit terms, negated(a))
   stretch(edit terms, c)
   Polynomial.new(terms).primitive()
