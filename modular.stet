@@ -1,4 +1,6 @@
-// Arithmetic on polynomials whose coefficients are taken modulo an integer.
+// Arithmetic on polynomials whose coefficients are taken modulo an integer. Use it to find
+// factors. For fractions, or for an answer whose sign matters, use residues.stet, whose reduction
+// takes more steps.
 
 import ./integral { Integral, repeated_product }
 import ./polynomial { Polynomial }
@@ -17,21 +19,7 @@ pub fn Modular.div_rem(
   dividend: Polynomial<I>,
   divisor: Polynomial<I>,
 ) -> (Polynomial<I>, Polynomial<I>) {
-  degree = divisor.degree()
-  var rest = copy dividend.coefficients
-  var quotient = List.filled(max(rest.size - degree, 0), I.from_int(0))
-  for shift in reverse 0..quotient.size {
-    term = rest[shift + degree].floor_mod(@modulus)
-    if term.sign() == 0 { continue }
-    for i in 0..degree {
-      rest[shift + i] = rest[shift + i].sub(term.mul(divisor.coefficients[i]))
-    }
-
-    quotient[shift] = term
-  }
-
-  rest.truncate(degree)
-  (Polynomial.new(quotient), @reduce(Polynomial.new(rest)))
+  dividend.div_rem_modulo(divisor, n => n.floor_mod(@modulus))
 }
 
 pub fn Modular.div(self, dividend: Polynomial<I>, divisor: Polynomial<I>) -> Polynomial<I> {

@@ -35,6 +35,13 @@ pub fn Polynomial.coefficient(self, power: Size) -> I {
   if power > @degree() { I.from_int(0) } else { @coefficients[power] }
 }
 
+// Returns the coefficients below the leading one, up to the last that isn't 0. For the root of a
+// fraction, that leaves just the constant.
+pub fn Polynomial.lower_terms(self) -> [I] {
+  last = @coefficients[..@degree()].find_last_where(n => n.sign() != 0) else -1
+  @coefficients[..last + 1]
+}
+
 pub fn Polynomial.equals(self, other: Polynomial<I>) -> Bool {
   claim if I.is_proved { result == (@terms() == other.terms()) }
 
@@ -159,6 +166,28 @@ pub fn Polynomial.exact_div(self, divisor: Polynomial<I>) -> Polynomial<I>? {
 
   if rest.any(coefficient => coefficient.sign() != 0) { return none }
   Polynomial.new(quotient)
+}
+
+// Returns the quotient and the remainder modulo some integer, given a way to reduce a coefficient
+// by it. The divisor's leading coefficient has to be 1.
+pub fn Polynomial.div_rem_modulo(
+  self,
+  divisor: Polynomial<I>,
+  reduce: fn(take I) -> I,
+) -> (Polynomial<I>, Polynomial<I>) {
+  lower = divisor.lower_terms()
+  var rest = copy @coefficients
+  var quotient = List.filled(max(rest.size - divisor.degree(), 0), I.from_int(0))
+  while rest.size > divisor.degree() and rest.pop() is some(last) {
+    term = reduce(last)
+    if term.sign() == 0 { continue }
+
+    shift = rest.size - divisor.degree()
+    for i, coefficient in lower { rest[shift + i] = rest[shift + i].sub(term.mul(coefficient)) }
+    quotient[shift] = term
+  }
+
+  (Polynomial.new(quotient), Polynomial.new(rest.map(n => reduce(n))))
 }
 
 // Prints as in "3x^2 - x + 5".

@@ -4,6 +4,7 @@
 import ./integral { Integral, ceil_div }
 import ./interval { Interval }
 import ./polynomial { Polynomial }
+import ./residues { Residues }
 
 // At each root of the minimal polynomial, `written` is equal to remainder / denominator. The
 // denominator is positive.
@@ -39,6 +40,11 @@ pub fn Reduced.is_zero(self) -> Bool { @remainder.is_zero() }
 // both have to be polynomials in that, and then so is the remainder.
 pub fn Reduced.deflated(self, stride: Int) -> Reduced<I> {
   Reduced { ..self, written: @written.deflated(stride), remainder: @remainder.deflated(stride) }
+}
+
+// Returns the same value as a polynomial whose coefficients are residues.
+pub fn Reduced.residues(self, ring: Residues<I>) -> Polynomial<I> {
+  ring.fraction(@remainder, @denominator)
 }
 
 // Returns an interval around the value, given one around the number.

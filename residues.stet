@@ -1,8 +1,11 @@
 // Arithmetic on fractions that never lets them grow. Each is held as the integer nearest to 0 that
-// it's equal to modulo a power of a prime.
+// it's equal to modulo a power of a prime, so a short negative integer stays short, and a whole
+// answer can be read off with its sign. Use it to build a resultant. To find factors, use
+// modular.stet.
 
 import ./integral { Integral, centered_mod, power }
 import ./modular { Modular, next_prime }
+import ./polynomial { Polynomial }
 
 // The modulus's length is kept, since a user's integer type may be slow to measure it.
 pub type Residues<I: Integral> { prime: I, modulus: I, modulus_bits: Size }
@@ -44,4 +47,33 @@ pub fn Residues.div_count(self, take n: I, count: Int) -> I {
   var whole = n
   while whole.floor_mod(I.from_int(count)).sign() != 0 { whole = whole.add(@modulus) }
   @reduce(whole.floor_div(I.from_int(count)))
+}
+
+// Polynomials whose coefficients are residues
+
+// Returns p / denominator.
+pub fn Residues.fraction(self, p: Polynomial<I>, denominator: I) -> Polynomial<I> {
+  inverse = @reciprocal(denominator)
+  Polynomial.new(p.coefficients.map(coefficient => @reduce(coefficient.mul(inverse))))
+}
+
+// Returns the multiple of p whose leading coefficient is 1.
+pub fn Residues.monic(self, p: Polynomial<I>) -> Polynomial<I> { @fraction(p, p.leading()) }
+
+// The divisor has to be monic.
+pub fn Residues.rem(self, dividend: Polynomial<I>, divisor: Polynomial<I>) -> Polynomial<I> {
+  dividend.div_rem_modulo(divisor, n => @reduce(n)).1
+}
+
+// Returns a polynomial that's equal to upper / lower at each root of a monic divisor. The modulus
+// has to be the prime itself, and `lower` must have no factor in common with the divisor.
+pub fn Residues.ratio(
+  self,
+  upper: Polynomial<I>,
+  lower: Polynomial<I>,
+  divisor: Polynomial<I>,
+) -> Polynomial<I> {
+  require @modulus.compare(@prime) == 0
+
+  @rem(Modular { modulus: @prime }.inverse(lower, divisor).mul(upper), divisor)
 }

@@ -11,7 +11,7 @@
 
 import ./chinese { from_residues }
 import ./integral { Integral, dot, negated, power, repeated_product }
-import ./modular { Modular, polynomial_modulo }
+import ./modular { polynomial_modulo }
 import ./polynomial { Polynomial }
 import ./reduced { Reduced }
 import ./residues { Residues }
@@ -36,8 +36,8 @@ pub fn of_sum<I: Integral>(p: Polynomial<I>, q: Polynomial<I>) -> Polynomial<I> 
   }
 
   (leading, ring) = prepare_pair(p, q)
-  left = power_sums(monic(p, ring), degree, ring)
-  right = power_sums(monic(q, ring), degree, ring)
+  left = power_sums(ring.monic(p), degree, ring)
+  right = power_sums(ring.monic(q), degree, ring)
 
   // Expand (a + b)^k by the binomial theorem.
   sums = List.filled_by(degree + 1, k => {
@@ -64,8 +64,8 @@ pub fn of_product<I: Integral>(p: Polynomial<I>, q: Polynomial<I>) -> Polynomial
   }
 
   (leading, ring) = prepare_pair(p, q)
-  left = power_sums(monic(p, ring), degree, ring)
-  right = power_sums(monic(q, ring), degree, ring)
+  left = power_sums(ring.monic(p), degree, ring)
+  right = power_sums(ring.monic(q), degree, ring)
   sums = List.filled_by(degree + 1, k => ring.reduce(left[k].mul(right[k])))
   from_power_sums(sums, leading, ring)
 }
@@ -94,10 +94,10 @@ pub fn of_power<I: Integral>(p: Polynomial<I>, exponent: u64) -> Polynomial<I> {
   ring = Residues.new(p.leading(), p.degree(), p.degree() + power(p.norm(), exponent).bit_length())
 
   // At every root of p, a power of y is equal to its remainder, which has a low degree.
-  divisor = monic(p, ring)
+  divisor = ring.monic(p)
   one = Polynomial<I>.from_ints([1])
   y = Polynomial<I>.from_ints([0, 1])
-  step = repeated_product(one, y, exponent, (a, b) => remainder(a.mul(b), divisor, ring))
+  step = repeated_product(one, y, exponent, (a, b) => ring.rem(a.mul(b), divisor))
   from_power_sums(value_power_sums(step, divisor, ring), leading, ring)
 }
 
@@ -116,7 +116,7 @@ pub fn of_value<I: Integral>(p: Polynomial<I>, q: Reduced<I>) -> Polynomial<I> {
   }
 
   ring = Residues.new(p.leading(), p.degree(), bits)
-  from_power_sums(value_power_sums(residue_of(q, ring), monic(p, ring), ring), leading, ring)
+  from_power_sums(value_power_sums(q.residues(ring), ring.monic(p), ring), leading, ring)
 }
 
 // Returns a polynomial whose roots are upper / lower at the roots of p. `lower` mustn't be 0 there.
@@ -178,10 +178,8 @@ fn by_primes<I: Integral>(
 
   coefficients = from_residues(p.degree() + 1, outline.bits, outline.denominator, prime => {
     ring = Residues.of_prime(Word { value: prime })
-    divisor = monic(polynomial_modulo(p, prime), ring)
-    inverse =
-      Modular { modulus: Word { value: prime } }.inverse(residue_modulo(lower, prime), divisor)
-    ratio = remainder(inverse.mul(residue_modulo(upper, prime)), divisor, ring)
+    divisor = ring.monic(polynomial_modulo(p, prime))
+    ratio = ring.ratio(value_modulo(upper, prime), value_modulo(lower, prime), divisor)
     sums = leaping_power_sums(ratio, divisor, ring)
     coefficients_from(sums, modulo(outline.leading, prime), ring)
   })
@@ -189,9 +187,9 @@ fn by_primes<I: Integral>(
   Polynomial.new(coefficients).primitive()
 }
 
-fn residue_modulo<I: Integral>(q: Reduced<I>, prime: Int) -> Polynomial<Word> {
+fn value_modulo<I: Integral>(q: Reduced<I>, prime: Int) -> Polynomial<Word> {
   ring = Residues.of_prime(Word { value: prime })
-  divided(polynomial_modulo(q.remainder, prime), modulo(q.denominator, prime), ring)
+  ring.fraction(polynomial_modulo(q.remainder, prime), modulo(q.denominator, prime))
 }
 
 // For each k up to a monic polynomial's degree, returns the sum of q(root)^k over its roots.
@@ -203,7 +201,7 @@ fn value_power_sums<I: Integral>(
   low_sums = power_sums(divisor, divisor.degree() - 1, ring)
   var sums: List<I> = [low_sums[0]], current = Polynomial<I>.from_ints([1])
   for _ in 0..divisor.degree() {
-    current = remainder(current.mul(q), divisor, ring)
+    current = ring.rem(current.mul(q), divisor)
     sums.push(ring.reduce(dot(current.coefficients, low_sums)))
   }
 
@@ -221,7 +219,7 @@ fn leaping_power_sums(
   degree = divisor.degree()
   var powers = List<Polynomial<Word>>(), leap = Polynomial<Word>.from_ints([1])
   for _ in 0..=degree.isqrt() {
-    next = remainder(q.mul(leap), divisor, ring)
+    next = ring.rem(q.mul(leap), divisor)
     powers.push(replace(edit leap, next))
   }
 
@@ -243,10 +241,10 @@ fn weighted_by(
   divisor: Polynomial<Word>,
   ring: Residues<Word>,
 ) -> List<Word> {
-  lower = lower_terms(divisor)
+  lower = divisor.lower_terms()
   var extended = copy weights
   for start in 0..factor.degree() {
-    extended.push(ring.reduce(negated(dot(lower.coefficients, extended[start..]))))
+    extended.push(ring.reduce(negated(dot(lower, extended[start..]))))
   }
 
   var totals = List.filled(weights.size, Word.from_int(0))
@@ -258,29 +256,6 @@ fn weighted_by(
   }
 
   totals.map(total => ring.reduce(total))
-}
-
-fn remainder<I: Integral>(
-  dividend: Polynomial<I>,
-  divisor: Polynomial<I>,
-  ring: Residues<I>,
-) -> Polynomial<I> {
-  lower = lower_terms(divisor)
-  var rest = copy dividend.coefficients
-  while rest.size > divisor.degree() and rest.pop() is some(last) {
-    top = ring.reduce(last)
-    shift = rest.size - divisor.degree()
-    for i, coefficient in lower.coefficients {
-      rest[shift + i] = rest[shift + i].sub(top.mul(coefficient))
-    }
-  }
-
-  Polynomial.new(rest.map(term => ring.reduce(term)))
-}
-
-// Returns p without its top term. For the root of a fraction, that leaves just a constant.
-fn lower_terms<I: Integral>(p: Polynomial<I>) -> Polynomial<I> {
-  Polynomial.new(copy p.coefficients[..p.degree()])
 }
 
 // Returns p(x^index), whose roots are the roots of p's.
@@ -306,20 +281,6 @@ pub fn of_reciprocal<I: Integral>(p: Polynomial<I>) -> Polynomial<I> {
   claim result.degree() <= p.degree()
 
   Polynomial.new(p.coefficients.reversed()).primitive()
-}
-
-// Returns p divided by its leading coefficient.
-fn monic<I: Integral>(p: Polynomial<I>, ring: Residues<I>) -> Polynomial<I> {
-  divided(p, p.leading(), ring)
-}
-
-fn residue_of<I: Integral>(q: Reduced<I>, ring: Residues<I>) -> Polynomial<I> {
-  divided(q.remainder, q.denominator, ring)
-}
-
-fn divided<I: Integral>(p: Polynomial<I>, divisor: I, ring: Residues<I>) -> Polynomial<I> {
-  inverse = ring.reciprocal(divisor)
-  Polynomial.new(p.coefficients.map(coefficient => ring.reduce(coefficient.mul(inverse))))
 }
 
 // For each k up to `highest`, returns the sum of root^k over all the complex roots of a monic
@@ -386,9 +347,8 @@ pub fn of_equation<I: Integral>(minimals: [Polynomial<I>], terms: [Term<I>]) -> 
   ring = Residues.new(outline.denominator, related * lower.size, outline.bits)
 
   tower = Tower.new(minimals, ring)
-  from_top = lower.reversed().map(term => (term.number, residue_of(term.value, ring)))
-  scale =
-    negated_reciprocal(residue_of(top.value, ring), top_values, tower.divisors[top.number], ring)
+  from_top = lower.reversed().map(term => (term.number, term.value.residues(ring)))
+  scale = negated_reciprocal(top.value.residues(ring), top_values, tower.divisors[top.number], ring)
 
   // Newton's identities give the power sums of every related equation at once.
   var sums: List<I> = [I.from_int(related * lower.size)], latest_first = List<List<I>>()
@@ -458,10 +418,10 @@ fn negated_reciprocal<I: Integral>(
 ) -> Polynomial<I> {
   var total = Polynomial<I>.new([])
   for coefficient in reverse values.coefficients[1..] {
-    total = remainder(total.mul(q).add(Polynomial.new([coefficient])), divisor, ring)
+    total = ring.rem(total.mul(q).add(Polynomial.new([coefficient])), divisor)
   }
 
-  divided(total, values.coefficient(0), ring)
+  ring.fraction(total, values.coefficient(0))
 }
 
 // Arithmetic on polynomials in several numbers, in which each number's power stays below its
@@ -471,7 +431,7 @@ fn negated_reciprocal<I: Integral>(
 type Tower<I: Integral> { divisors: List<Polynomial<I>>, traces: List<I>, ring: Residues<I> }
 
 fn Tower.new(minimals: [Polynomial<I>], take ring: Residues<I>) -> Tower<I> {
-  divisors = minimals.map(minimal => monic(minimal, ring))
+  divisors = minimals.map(minimal => ring.monic(minimal))
   var traces: List<I> = [I.from_int(1)]
   for divisor in divisors {
     sums = power_sums(divisor, divisor.degree() - 1, ring)
@@ -495,7 +455,7 @@ fn Tower.times(self, element: [I], number: Size, factor: Polynomial<I>) -> List<
   for start in 0..element.size {
     if start / stride % degree != 0 { continue }
     row = Polynomial.new(List.filled_by(degree, i => element[start + i * stride]))
-    for i, part in remainder(row.mul(factor), @divisors[number], @ring).coefficients {
+    for i, part in @ring.rem(row.mul(factor), @divisors[number]).coefficients {
       product[start + i * stride] = part
     }
   }
