@@ -14,8 +14,8 @@ import ./notation { WrittenFraction, WrittenRoot, read_number }
 import ./polynomial { Polynomial }
 import ./proofs/descartes { Fraction }
 import ./proofs/root { Root, floor_gives_rounding, floors_give_order, is_one_point, same_if_inside }
-import ./reduced { Reduced }
-import ./resultant { Term }
+import ./reduced { Reduced, Term }
+import ./resultant
 import ./rounding { cut_off, rounds_up, with_point }
 import ./square_free { square_free }
 

@@ -56,3 +56,7 @@ pub fn Reduced.enclosure(self, number: Interval<I>) -> Interval<I> {
     bits: scaled.bits,
   }
 }
+
+// An equation's coefficient: a polynomial in one of several numbers, which are known by their
+// positions.
+pub data Term<I: Integral> { number: Size, value: Reduced<I> }

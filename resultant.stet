@@ -5,16 +5,16 @@
 // determinant of polynomials.
 //
 // Those sums are fractions, which can be far longer than the resultant's coefficients, so they're
-// kept as residues that are just long enough for those. The bounds come from Landau's inequality: a
-// polynomial's norm is at least its leading coefficient times the product of each max(1, |root|).
-// At a high degree, a value or a ratio is worked out modulo many small primes instead.
+// kept as residues that are just long enough for those. At a high degree, a value or a ratio is
+// worked out modulo many small primes instead.
 
 import ./chinese { from_residues }
 import ./integral { Integral, dot, negated, power, repeated_product }
 import ./modular { polynomial_modulo }
 import ./polynomial { Polynomial }
-import ./reduced { Reduced }
+import ./reduced { Reduced, Term }
 import ./residues { Residues }
+import ./resultant/outline { Outline }
 import ./variable { roots_scaled, stretch, translate }
 import ./word { Word, modulo }
 
@@ -35,7 +35,8 @@ pub fn of_sum<I: Integral>(p: Polynomial<I>, q: Polynomial<I>) -> Polynomial<I> 
     return of_fraction(negated(constant), p.leading().mul(q.leading()))
   }
 
-  (leading, ring) = prepare_pair(p, q)
+  outline = Outline.of_pair(p, q)
+  ring = outline.ring()
   left = power_sums(ring.monic(p), degree, ring)
   right = power_sums(ring.monic(q), degree, ring)
 
@@ -50,7 +51,7 @@ pub fn of_sum<I: Integral>(p: Polynomial<I>, q: Polynomial<I>) -> Polynomial<I> 
     ring.reduce(total)
   })
 
-  from_power_sums(sums, leading, ring)
+  from_power_sums(sums, outline.leading, ring)
 }
 
 // Returns the resultant in y of p(y) and y^n * q(x / y), where n is q's degree. Its roots are each
@@ -63,21 +64,12 @@ pub fn of_product<I: Integral>(p: Polynomial<I>, q: Polynomial<I>) -> Polynomial
     return of_fraction(p.coefficient(0).mul(q.coefficient(0)), p.leading().mul(q.leading()))
   }
 
-  (leading, ring) = prepare_pair(p, q)
+  outline = Outline.of_pair(p, q)
+  ring = outline.ring()
   left = power_sums(ring.monic(p), degree, ring)
   right = power_sums(ring.monic(q), degree, ring)
   sums = List.filled_by(degree + 1, k => ring.reduce(left[k].mul(right[k])))
-  from_power_sums(sums, leading, ring)
-}
-
-// Returns the leading coefficient of the resultant for a sum or a product, and residues that are
-// long enough for the others. For each pair of roots a and b it has a factor x - (a + b) or x - ab,
-// whose norm is below 4 * max(1, |a|) * max(1, |b|).
-fn prepare_pair<I: Integral>(p: Polynomial<I>, q: Polynomial<I>) -> (I, Residues<I>) {
-  degree = p.degree() * q.degree()
-  leading = power(p.leading(), u64(q.degree())).mul(power(q.leading(), u64(p.degree())))
-  bits = 2 * degree + q.degree() * p.norm().bit_length() + p.degree() * q.norm().bit_length()
-  (leading, Residues.new(leading, degree, bits))
+  from_power_sums(sums, outline.leading, ring)
 }
 
 // Returns the resultant in y of p(y) and x - y^exponent, whose roots are the powers of p's.
@@ -85,38 +77,33 @@ pub fn of_power<I: Integral>(p: Polynomial<I>, exponent: u64) -> Polynomial<I> {
   claim result.degree() <= p.degree()
 
   // Fractions skip the bound, which for a high power of 1 or -1 would fill the memory.
-  leading = power(p.leading(), exponent)
   if p.degree() == 1 {
-    return of_fraction(power(negated(p.coefficient(0)), exponent), leading)
+    return of_fraction(power(negated(p.coefficient(0)), exponent), power(p.leading(), exponent))
   }
 
-  // Each factor x - root^exponent has a norm of at most 2 * max(1, |root|)^exponent.
-  ring = Residues.new(p.leading(), p.degree(), p.degree() + power(p.norm(), exponent).bit_length())
+  outline = Outline.of_power(p, exponent)
+  ring = outline.ring()
 
   // At every root of p, a power of y is equal to its remainder, which has a low degree.
   divisor = ring.monic(p)
   one = Polynomial<I>.from_ints([1])
   y = Polynomial<I>.from_ints([0, 1])
   step = repeated_product(one, y, exponent, (a, b) => ring.rem(a.mul(b), divisor))
-  from_power_sums(value_power_sums(step, divisor, ring), leading, ring)
+  from_power_sums(value_power_sums(step, divisor, ring), outline.leading, ring)
 }
 
 // Returns the resultant in y of p(y) and x - q(y), whose roots are q's values at the roots of p.
 pub fn of_value<I: Integral>(p: Polynomial<I>, q: Reduced<I>) -> Polynomial<I> {
   claim result.degree() <= p.degree()
 
-  // Each factor x - q(root) has a norm of at most (1 + q's norm) * max(1, |root|)^exponent. That's
-  // for q as it was written, since its remainder can have far longer coefficients.
-  exponent = u64(max(q.written.degree(), 0))
-  bits = p.degree() * q.written.norm().bit_length() + power(p.norm(), exponent).bit_length()
-  leading = power(p.leading(), exponent)
+  outline = Outline.of_value(p, q)
   if p.degree() >= high_degree {
     one = Reduced.new(Polynomial<I>.from_ints([1]), p)
-    return by_primes(p, q, one, Outline { leading, denominator: p.leading(), bits })
+    return by_primes(p, q, one, outline)
   }
 
-  ring = Residues.new(p.leading(), p.degree(), bits)
-  from_power_sums(value_power_sums(q.residues(ring), ring.monic(p), ring), leading, ring)
+  ring = outline.ring()
+  from_power_sums(value_power_sums(q.residues(ring), ring.monic(p), ring), outline.leading, ring)
 }
 
 // Returns a polynomial whose roots are upper / lower at the roots of p. `lower` mustn't be 0 there.
@@ -147,7 +134,7 @@ pub fn of_ratio<I: Integral>(
   // The ratio's negative is the root of lower * y + upper.
   terms = [Term { number: 0, value: upper }, Term { number: 0, value: lower }]
   if p.degree() < high_degree { return of_negation(of_equation([p], terms)) }
-  by_primes(p, upper, lower, prepare_equation([p], terms, of_value(p, lower), p.degree()))
+  by_primes(p, upper, lower, Outline.of_equation([p], terms, of_value(p, lower), p.degree()))
 }
 
 // Returns the polynomial whose roots are (a + b * root) / c, for each root of p.
@@ -162,10 +149,6 @@ fn of_line<I: Integral>(p: Polynomial<I>, a: I, b: I, c: I) -> Polynomial<I> {
 
 // From this degree up, it's quicker to work modulo many small primes than one large power.
 const high_degree = 16
-
-// What's known of a resultant before it's built. With this leading coefficient, the others are
-// whole and at most 2^bits. Building it only divides by counts and by factors of `denominator`.
-data Outline<I: Integral> { leading: I, denominator: I, bits: Size }
 
 // Returns the polynomial whose roots are upper / lower at the roots of p.
 fn by_primes<I: Integral>(
@@ -322,9 +305,6 @@ fn coefficients_from<I: Integral>(sums: [I], leading: I, ring: Residues<I>) -> L
 
 // Equations whose coefficients are algebraic
 
-// A coefficient: a polynomial in one of several numbers, which are known by their positions.
-pub data Term<I: Integral> { number: Size, value: Reduced<I> }
-
 // Eliminates the numbers from an equation in y, given their minimal polynomials and a term for each
 // power of y. The result is the product of the related equations, of which there's one for each way
 // to pick a root of every minimal polynomial. The top term mustn't be 0 in any of those.
@@ -343,8 +323,8 @@ pub fn of_equation<I: Integral>(minimals: [Polynomial<I>], terms: [Term<I>]) -> 
 
   (top, lower) = (terms[terms.size - 1], terms[..terms.size - 1])
   top_values = of_value(minimals[top.number], top.value)
-  outline = prepare_equation(minimals, terms, top_values, related)
-  ring = Residues.new(outline.denominator, related * lower.size, outline.bits)
+  outline = Outline.of_equation(minimals, terms, top_values, related)
+  ring = outline.ring()
 
   tower = Tower.new(minimals, ring)
   from_top = lower.reversed().map(term => (term.number, term.value.residues(ring)))
@@ -375,37 +355,6 @@ pub spec fn product_of(numbers: [Int]) -> Int {
 
   last = numbers.last() else return 1
   product_of(numbers[..numbers.size - 1]) * last
-}
-
-// Outlines an equation's resultant. A related equation's norm is at most the sum of the terms'
-// norms, times max(1, |root|)^highest for each number, where `highest` is its highest power in any
-// term.
-fn prepare_equation<I: Integral>(
-  minimals: [Polynomial<I>],
-  terms: [Term<I>],
-  top_values: Polynomial<I>,
-  related: Int,
-) -> Outline<I> {
-  norm = Polynomial.new(terms.map(term => term.value.written.norm())).norm()
-  var bits = related * norm.bit_length(), scale = I.from_int(1), divisor = top_values.coefficient(0)
-  for number, minimal in minimals {
-    var highest = 0
-    for term in terms {
-      if term.number == number { highest = max(highest, term.value.written.degree()) }
-    }
-
-    exponent = u64(highest * (related / minimal.degree()))
-    bits += power(minimal.norm(), exponent).bit_length()
-    scale = scale.mul(power(minimal.leading(), exponent))
-    divisor = divisor.mul(minimal.leading())
-  }
-
-  // Up to its sign, the product of a polynomial's roots is its constant over its leading
-  // coefficient.
-  repeats = u64(related / top_values.degree())
-  leading = scale.mul(power(top_values.coefficient(0), repeats))
-    .floor_div(power(top_values.leading(), repeats))
-  Outline { leading, denominator: divisor, bits }
 }
 
 // Returns -1 / q at the divisor's roots, given a polynomial whose roots are q's values there. If
