@@ -9,6 +9,7 @@ import ./factoring/factor { irreducible_factors }
 import ./integral { Integral, floor_root, negated, plus, power, power_of_two }
 import ./interval { Interval }
 import ./isolate { isolate_roots, isolates, most_roots }
+import ./minimal
 import ./narrow { narrow }
 import ./notation { WrittenFraction, WrittenRoot, read_number }
 import ./polynomial { Polynomial }
@@ -271,13 +272,7 @@ pub fn Algebraic.pow(self, exponent: Int) -> Algebraic<I> fails Undefined {
 
   base = if exponent < 0 { @reciprocal() } else { self }
   count = u64(i128(exponent).abs())
-
-  // The resultant is a power of the result's minimal polynomial. Starting from x^stride, whose
-  // degree is lower, saves working that power out.
-  own_stride = base.polynomial.stride()
-  stride = own_stride.gcd(Int(count % u64(own_stride)))
-  minimal = square_free(resultant.of_power(base.polynomial.deflated(stride), count / u64(stride)))
-  single_out([minimal], bits => base.enclosure(bits).pow(count))
+  single_out([minimal.of_power(base.polynomial, count)], bits => base.enclosure(bits).pow(count))
 }
 
 pub fn Algebraic.sqrt(self, max_degree: DegreeLimit) -> Algebraic<I>
@@ -404,10 +399,7 @@ pub fn Algebraic.value_of_big(self, coefficients: [I]) -> Algebraic<I> {
     return quotient(value.remainder.coefficient(0), value.denominator)
   }
 
-  // The resultant is a power of the result's minimal polynomial, and a stride helps as in `pow`.
-  stride = @polynomial.stride().gcd(value.written.stride())
-  minimal = square_free(resultant.of_value(@polynomial.deflated(stride), value.deflated(stride)))
-  single_out([minimal], bits => value.enclosure(@enclosure(bits)))
+  single_out([minimal.of_value(@polynomial, value)], bits => value.enclosure(@enclosure(bits)))
 }
 
 // Returns the upper polynomial's value at this number, divided by the lower one's. It fails if the
@@ -426,15 +418,8 @@ pub fn Algebraic.ratio_of_big(self, upper: [I], lower: [I]) -> Algebraic<I> fail
   divisor = @reduce(lower)
   if divisor.is_zero() { fail Undefined.division_by_zero }
 
-  // The resultant is a power of the result's minimal polynomial, and a stride helps as in `pow`.
   dividend = @reduce(upper)
-  stride = @polynomial.stride().gcd(dividend.written.stride()).gcd(divisor.written.stride())
-  eliminated = resultant.of_ratio(
-    @polynomial.deflated(stride),
-    dividend.deflated(stride),
-    divisor.deflated(stride),
-  )
-  single_out([square_free(eliminated)], bits => {
+  single_out([minimal.of_ratio(@polynomial, dividend, divisor)], bits => {
     near = @enclosure(bits)
     dividend.enclosure(near).mul(try divisor.enclosure(near).reciprocal())
   })
