@@ -1,8 +1,55 @@
+// Tests of making numbers. The tests in algebraic/ share the helpers here.
+
 import big
 import ./helpers { Basic, Capped, FewTerms, Small, Terms, int, poly }
 import ./sturm { count_all_roots, count_roots, sign_at }
 
 const limit = 64
+
+type Short = List<Tiny> where it.size <= 3
+type Tiny = Int where -2 <= it <= 2
+
+fn whole(n: Int) -> Real { Real.from_int(n) }
+
+fn root_of(n: Int) -> Real { Real.roots([-n, 0, 1], limit)[1] }
+
+// The real root of x^9 - x - 1.
+fn ninth_degree() -> Real { Real.roots([-1, -1, 0, 0, 0, 0, 0, 0, 0, 1], limit)[0] }
+
+// Picks one of a polynomial's real roots, or a fraction if it has none.
+data Sample { constant: Small, linear: Small, square: Small, cube: Small, choice: u8 }
+
+fn Sample.number(self) -> Real {
+  terms = [@constant, @linear, @square, @cube]
+  roots = if terms.all(term => term == 0) { [] } else { Real.roots(terms, limit) }
+  if roots.is_empty() { Real.from_fraction(@choice, 7) } else { roots[Int(@choice) % roots.size] }
+}
+
+fn with_basic(x: Real) -> Algebraic<Basic> {
+  position = Real.roots_big(x.coefficients(), limit).find(x) else panic("it's one of its roots")
+  Algebraic<Basic>.roots_big(x.coefficients().map(inner => Basic { inner }), limit)[position]
+}
+
+// A number's sign and digits, as they come before the dots in a root's text.
+fn signed_digits(x: Real, places: Size) -> Text {
+  sign = if x.sign() < 0 { "-" } else { "" }
+  "{sign}{x.abs().digits(places)}"
+}
+
+// A polynomial's value at x, by adding and multiplying.
+fn step_by_step(x: Real, coefficients: [Int]) -> Real {
+  var total = whole(0)
+  for coefficient in reverse coefficients {
+    total = total.mul(x, limit).add(whole(coefficient), limit)
+  }
+
+  total
+}
+
+fn expect_below(lower: Real, upper: Real) {
+  expect lower.compare(upper) == -1 and upper.compare(lower) == 1
+  expect lower != upper and upper != lower
+}
 
 // Checks the first rule by Sturm's theorem, from what a user can see of the number.
 fn expect_one_root(x: Real) {
@@ -88,11 +135,6 @@ test "closeness never counts as equality" {
   // Two roots of x^20 - 2(10^9 x - 1)^2 agree to about 99 places.
   close = Real.roots([-2, 4_000_000_000, -2 * 10.pow(18)].list() + List.filled(17, 0) + [1], limit)
   expect close.size == 4 and close[1] != close[2] and close[1].compare(close[2]) == -1
-}
-
-fn expect_below(lower: Real, upper: Real) {
-  expect lower.compare(upper) == -1 and upper.compare(lower) == 1
-  expect lower != upper and upper != lower
 }
 
 test "numbers are in the right order, however many bits they share" {
@@ -205,17 +247,6 @@ test "a number prints as a fraction, or as digits and its polynomial" {
 
 // Arithmetic
 
-// Picks one of a polynomial's real roots, or a fraction if it has none.
-data Sample { constant: Small, linear: Small, square: Small, cube: Small, choice: u8 }
-
-fn Sample.number(self) -> Real {
-  terms = [@constant, @linear, @square, @cube]
-  roots = if terms.all(term => term == 0) { [] } else { Real.roots(terms, limit) }
-  if roots.is_empty() { Real.from_fraction(@choice, 7) } else { roots[Int(@choice) % roots.size] }
-}
-
-fn root_of(n: Int) -> Real { Real.roots([-n, 0, 1], limit)[1] }
-
 // The number in units of 10^-40.
 fn fixed(x: Real) -> big.Integer {
   big.Integer.parse_decimal(x.digits(40).replace(".", "")) else panic("these are digits")
@@ -289,8 +320,6 @@ test "an operation is refused just when the product of the degrees is above the 
 }
 
 // Powers and roots
-
-fn whole(n: Int) -> Real { Real.from_int(n) }
 
 test "a power is repeated multiplication" (a: Sample) {
   x = a.number()
@@ -451,24 +480,7 @@ test "the answers are the same with another integer type" (a: Sample, b: Sample)
   expect actual.digits(30) == expected.digits(30)
 }
 
-fn with_basic(x: Real) -> Algebraic<Basic> {
-  position = Real.roots_big(x.coefficients(), limit).find(x) else panic("it's one of its roots")
-  Algebraic<Basic>.roots_big(x.coefficients().map(inner => Basic { inner }), limit)[position]
-}
-
 // Polynomials at a number
-
-// The real root of x^9 - x - 1.
-fn ninth_degree() -> Real { Real.roots([-1, -1, 0, 0, 0, 0, 0, 0, 0, 1], limit)[0] }
-
-fn step_by_step(x: Real, coefficients: [Int]) -> Real {
-  var total = whole(0)
-  for coefficient in reverse coefficients {
-    total = total.mul(x, limit).add(whole(coefficient), limit)
-  }
-
-  total
-}
 
 test "a polynomial's sign is 0 at its root, and right just beside one" {
   expect ninth_degree().sign_of([-1, -1, 0, 0, 0, 0, 0, 0, 0, 1]) == 0
@@ -682,8 +694,6 @@ test "a related curve's root doesn't count, however nearly it fits" {
 
 // A factor of a curve, (lower * y - upper)^multiplicity.
 data Branch { upper: Short, lower: Short, multiplicity: Repeats }
-type Short = List<Tiny> where it.size <= 3
-type Tiny = Int where -2 <= it <= 2
 type Repeats = Int where 1 <= it <= 3
 type Branches = List<Branch> where it.size <= 3
 
@@ -1038,12 +1048,6 @@ test "a number is read back from what it prints, with either integer type" (a: S
   text = "{x}"
   expect_read_as(text, x, x.degree())
   expect Algebraic<Basic>.parse(text, limit) == with_basic(x)
-}
-
-// A number's sign and digits, as the third form has them.
-fn signed_digits(x: Real, places: Size) -> Text {
-  sign = if x.sign() < 0 { "-" } else { "" }
-  "{sign}{x.abs().digits(places)}"
 }
 
 // The rule for printing, tried a place at a time against all of a polynomial's roots.
