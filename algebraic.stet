@@ -2,6 +2,8 @@
 
 pub module
 
+part algebraic/arithmetic
+
 import big { Integer }
 import ./cell { Cell }
 import ./disc { Disc }
@@ -84,10 +86,6 @@ Unreadable is Shown {
   }
 }
 
-fn check_degree(degree: i128, max_degree: DegreeLimit) {
-  if degree > max_degree { fail DegreeTooHigh { degree, max_degree } }
-}
-
 // Making numbers
 
 pub fn Algebraic.from_int(n: Int) -> Algebraic<I> { Algebraic.from_big(I.from_int(n)) }
@@ -139,34 +137,6 @@ pub fn Algebraic.roots_big(coefficients: [I], max_degree: DegreeLimit) -> List<A
   roots
 }
 
-fn roots_of_factor<I: Integral>(factor: Polynomial<I>) -> List<Algebraic<I>> {
-  claim every root in result { root.degree() == factor.degree() }
-
-  if factor.degree() == 1 { return [rational(factor)] }
-  isolate_roots(factor).map(interval => checked(factor, interval) else panic("it's isolated"))
-}
-
-fn quotient<I: Integral>(numerator: I, denominator: I) -> Algebraic<I> {
-  rational(resultant.of_fraction(numerator, denominator))
-}
-
-// Returns the root of a primitive polynomial of degree 1.
-fn rational<I: Integral>(line: Polynomial<I>) -> Algebraic<I> {
-  claim result.degree() == line.degree()
-
-  floor = negated(line.coefficient(0)).floor_div(line.leading())
-  interval = Interval { low: floor, high: floor, bits: 0 }.widened()
-  checked(line, interval) else panic("a number is less than 1 from its floor")
-}
-
-// Every number is made here.
-fn checked<I: Integral>(polynomial: Polynomial<I>, interval: Interval<I>) -> Algebraic<I>? {
-  claim if result is some(number) { number.degree() == polynomial.degree() }
-  claim if result is some(number) { identical(number.interval, interval) }
-
-  if isolates(polynomial, interval) { Algebraic { polynomial, interval } } else { none }
-}
-
 // Taking them apart
 
 // Returns the degree of the minimal polynomial, which is 1 for a rational number.
@@ -188,162 +158,38 @@ pub fn Algebraic.to_fraction(self) -> (I, I)? {
   if @degree() == 1 { (negated(@polynomial.coefficient(0)), @polynomial.leading()) } else { none }
 }
 
-// Arithmetic
-//
-// An operation on two numbers builds a polynomial whose degree is the product of theirs, and is
-// refused if that's above the limit.
+// What the parts share
 
-pub fn Algebraic.add(self, other: Algebraic<I>, max_degree: DegreeLimit) -> Algebraic<I>
-    fails DegreeTooHigh {
-  claim (fails DegreeTooHigh) == (@degree() * other.degree() > max_degree)
-  claim if succeeds { result.degree() <= max_degree }
-  claim if I.is_proved and succeeds and result.degree() > 1 {
-    result.interval.span().has_sum(@exact(), other.exact())
-  }
+// Every number is made here.
+fn checked<I: Integral>(polynomial: Polynomial<I>, interval: Interval<I>) -> Algebraic<I>? {
+  claim if result is some(number) { number.degree() == polynomial.degree() }
+  claim if result is some(number) { identical(number.interval, interval) }
 
-  check_degree(i128(@degree()) * other.degree(), max_degree)
-  @sum(other)
+  if isolates(polynomial, interval) { Algebraic { polynomial, interval } } else { none }
 }
 
-pub fn Algebraic.sub(self, other: Algebraic<I>, max_degree: DegreeLimit) -> Algebraic<I>
-    fails DegreeTooHigh {
-  claim (fails DegreeTooHigh) == (@degree() * other.degree() > max_degree)
-  claim if succeeds { result.degree() <= max_degree }
-  claim if I.is_proved and succeeds and result.degree() > 1 {
-    result.interval.span().has_sum(@exact(), other.neg().exact())
-  }
+// Returns the root of a primitive polynomial of degree 1.
+fn rational<I: Integral>(line: Polynomial<I>) -> Algebraic<I> {
+  claim result.degree() == line.degree()
 
-  check_degree(i128(@degree()) * other.degree(), max_degree)
-  @sum(other.neg())
+  floor = negated(line.coefficient(0)).floor_div(line.leading())
+  interval = Interval { low: floor, high: floor, bits: 0 }.widened()
+  checked(line, interval) else panic("a number is less than 1 from its floor")
 }
 
-pub fn Algebraic.mul(self, other: Algebraic<I>, max_degree: DegreeLimit) -> Algebraic<I>
-    fails DegreeTooHigh {
-  claim (fails DegreeTooHigh) == (@degree() * other.degree() > max_degree)
-  claim if succeeds { result.degree() <= max_degree }
-  claim if I.is_proved and succeeds and result.degree() > 1 {
-    result.interval.span().has_product(@exact(), other.exact())
-  }
-
-  check_degree(i128(@degree()) * other.degree(), max_degree)
-  @product(other)
+fn quotient<I: Integral>(numerator: I, denominator: I) -> Algebraic<I> {
+  rational(resultant.of_fraction(numerator, denominator))
 }
 
-pub fn Algebraic.div(self, other: Algebraic<I>, max_degree: DegreeLimit) -> Algebraic<I>
-    fails DegreeTooHigh | Undefined {
-  claim (fails DegreeTooHigh) == (@degree() * other.degree() > max_degree)
-  claim (fails Undefined) == (@degree() * other.degree() <= max_degree and other.sign() == 0)
-  claim if succeeds { result.degree() <= max_degree }
-  claim if I.is_proved and succeeds and result.degree() > 1 {
-    result.interval.span().has_product(@exact(), other.reciprocal().exact())
-  }
+fn roots_of_factor<I: Integral>(factor: Polynomial<I>) -> List<Algebraic<I>> {
+  claim every root in result { root.degree() == factor.degree() }
 
-  check_degree(i128(@degree()) * other.degree(), max_degree)
-  @product(other.reciprocal())
+  if factor.degree() == 1 { return [rational(factor)] }
+  isolate_roots(factor).map(interval => checked(factor, interval) else panic("it's isolated"))
 }
 
-pub fn Algebraic.neg(self) -> Algebraic<I> {
-  claim result.degree() <= @degree()
-  claim if I.is_proved and result.degree() > 1 { result.interval.span().has_negation(@exact()) }
-
-  single_out([resultant.of_negation(@polynomial)], bits => @enclosure(bits).neg())
-}
-
-pub fn Algebraic.abs(self) -> Algebraic<I> {
-  if @sign() < 0 { @neg() } else { self }
-}
-
-pub fn Algebraic.reciprocal(self) -> Algebraic<I> fails Undefined {
-  claim fails == (@sign() == 0)
-  claim if succeeds { result.degree() <= @degree() }
-  claim if I.is_proved and succeeds and result.degree() > 1 {
-    result.interval.span().has_reciprocal(@exact())
-  }
-
-  if @sign() == 0 { fail Undefined.division_by_zero }
-  single_out([resultant.of_reciprocal(@polynomial)], bits => @enclosure(bits).reciprocal())
-}
-
-// A power never has a higher degree than its base, so `x.pow(2)` works where `x.mul(x, …)` would be
-// refused. 0^0 is 1.
-pub fn Algebraic.pow(self, exponent: Int) -> Algebraic<I> fails Undefined {
-  claim fails == (exponent < 0 and @sign() == 0)
-  claim if succeeds { result.degree() <= @degree() }
-
-  base = if exponent < 0 { @reciprocal() } else { self }
-  count = u64(i128(exponent).abs())
-  single_out([minimal.of_power(base.polynomial, count)], bits => base.enclosure(bits).pow(count))
-}
-
-pub fn Algebraic.sqrt(self, max_degree: DegreeLimit) -> Algebraic<I>
-    fails DegreeTooHigh | Undefined {
-  claim (fails DegreeTooHigh) == (@degree() * 2 > max_degree)
-  claim (fails Undefined) == (@degree() * 2 <= max_degree and @sign() < 0)
-  claim if succeeds { result.degree() <= max_degree }
-
-  @root(2, max_degree)
-}
-
-// Returns the real root that has the same sign as this number. It builds a polynomial of `index`
-// times the number's degree.
-pub fn Algebraic.root(self, index: RootIndex, max_degree: DegreeLimit) -> Algebraic<I>
-    fails DegreeTooHigh | Undefined {
-  claim (fails DegreeTooHigh) == (@degree() * index > max_degree)
-  claim (fails Undefined) == (@degree() * index <= max_degree and @sign() < 0 and index % 2 == 0)
-  claim if succeeds { result.degree() <= max_degree }
-
-  check_degree(i128(@degree()) * index, max_degree)
-  is_negative = @sign() < 0
-  if is_negative and index % 2 == 0 { fail Undefined.even_root_of_negative }
-
-  size = @abs()
-  single_out(irreducible_factors(resultant.of_root(@polynomial, index)), bits => {
-    low = floor_root(size.enclosure(bits * index).low, index)
-    interval = Interval { high: plus(low, 1), low, bits }
-    if is_negative { interval.neg() } else { interval }
-  })
-}
-
-fn Algebraic.sum(self, other: Algebraic<I>) -> Algebraic<I> {
-  claim result.degree() <= @degree() * other.degree()
-  claim if I.is_proved and result.degree() > 1 {
-    result.interval.span().has_sum(@exact(), other.exact())
-  }
-
-  candidates = @candidates(other, resultant.of_sum(@polynomial, other.polynomial))
-  single_out(candidates, bits => {
-    interval = @enclosure(bits).add(other.enclosure(bits))
-    prove if I.is_proved { interval.span().has_sum(@exact(), other.exact()) }
-    interval
-  })
-}
-
-fn Algebraic.product(self, other: Algebraic<I>) -> Algebraic<I> {
-  claim result.degree() <= @degree() * other.degree()
-  claim if I.is_proved and result.degree() > 1 {
-    result.interval.span().has_product(@exact(), other.exact())
-  }
-
-  candidates = @candidates(other, resultant.of_product(@polynomial, other.polynomial))
-  single_out(candidates, bits => {
-    interval = @enclosure(bits).mul(other.enclosure(bits))
-    prove if I.is_proved { interval.span().has_product(@exact(), other.exact()) }
-    interval
-  })
-}
-
-// Returns the irreducible factors of two numbers' resultant.
-fn Algebraic.candidates(
-  self,
-  other: Algebraic<I>,
-  eliminated: Polynomial<I>,
-) -> List<Polynomial<I>> {
-  claim every candidate in result { candidate.degree() <= eliminated.degree() }
-
-  // A fraction only shifts or scales the other's roots, so there's just one factor to find.
-  if @degree() == 1 or other.degree() == 1 { return [square_free(eliminated)] }
-  irreducible_factors(eliminated)
-}
+// The binary places that a search starts with. It doubles them until they're enough.
+const first_precision = 8
 
 // Returns the number that `enclose` closes in on as it's asked for more binary places, which has to
 // be a root of one of these irreducible polynomials. `enclose` gives none if it needs more places.
@@ -377,6 +223,10 @@ fn Algebraic.enclosure(self, bits: Size) -> Interval<I> {
 
   low = @floor_times(power_of_two(bits))
   Interval { high: plus(low, 1), low, bits }
+}
+
+fn check_degree(degree: i128, max_degree: DegreeLimit) {
+  if degree > max_degree { fail DegreeTooHigh { degree, max_degree } }
 }
 
 // Putting them into polynomials
@@ -689,9 +539,6 @@ pub fn Algebraic.compare(self, other: Algebraic<I>) -> Int {
     bits *= 2
   }
 }
-
-// The binary places that a search starts with. It doubles them until they're enough.
-const first_precision = 8
 
 // Returns -1 if the number is negative, 0 if it's 0, and 1 if it's positive.
 pub fn Algebraic.sign(self) -> Int {
