@@ -5,6 +5,8 @@ pub module
 part algebraic/arithmetic
 part algebraic/values
 part algebraic/solving
+part algebraic/comparing
+part algebraic/digits
 
 import big { Integer }
 import ./cell { Cell }
@@ -231,110 +233,7 @@ fn check_degree(degree: i128, max_degree: DegreeLimit) {
   if degree > max_degree { fail DegreeTooHigh { degree, max_degree } }
 }
 
-// Comparing them
-
-pub Algebraic<I: Integral> is Equal {
-  fn equals(self, other: Self) -> Bool { @is_same_root(other) }
-}
-
-// The other's interval has only one root of the polynomial, so if this root is in there, it's that
-// one.
-fn Algebraic.is_same_root(self, other: Algebraic<I>) -> Bool {
-  claim if result {
-    @degree() == other.degree() and every i, coefficient in @polynomial.coefficients {
-      coefficient.compare(other.polynomial.coefficients[i]) == 0
-    }
-  }
-
-  claim if I.is_proved {
-    result
-      == (@exact().is_same_as(other.exact()) and @polynomial.terms() == other.polynomial.terms())
-  } by {
-    same_if_inside(@exact(), other.exact())
-  }
-
-  denominator = other.interval.denominator()
-  @polynomial.equals(other.polynomial)
-    and @compare_fraction(other.interval.low, denominator) > 0
-    and @compare_fraction(other.interval.high, denominator) < 0
-}
-
-// Returns -1, 0 or 1, as this number is less than, equal to or greater than the other.
-pub fn Algebraic.compare(self, other: Algebraic<I>) -> Int {
-  claim (result == 0) == (self == other)
-  claim if I.is_proved { (result == -1) == @exact().is_below(other.exact()) }
-  claim if I.is_proved { (result == 0) == @exact().is_same_as(other.exact()) }
-  claim if I.is_proved { (result == 1) == other.exact().is_below(@exact()) }
-
-  if @is_same_root(other) { return 0 }
-
-  // They differ, so their binary digits do too, somewhere.
-  var bits = first_precision
-  loop {
-    scale = power_of_two<I>(bits)
-    (floor, other_floor) = (@floor_times(scale), other.floor_times(scale))
-    spec floors = (floor.exact_value(), other_floor.exact_value())
-    proof floors_give_order(@exact(), other.exact(), floors, scale.exact_value())
-
-    order = floor.compare(other_floor)
-    if order != 0 { return order }
-    bits *= 2
-  }
-}
-
-// Returns -1 if the number is negative, 0 if it's 0, and 1 if it's positive.
-pub fn Algebraic.sign(self) -> Int {
-  claim if I.is_proved { result == @versus(0, 1) }
-
-  @compare_fraction(I.from_int(0), I.from_int(1))
-}
-
-// Compares the number with a fraction whose denominator is positive.
-fn Algebraic.compare_fraction(self, numerator: I, denominator: I) -> Int {
-  spec d = denominator.exact_value()
-  claim if I.is_proved and d > 0 { result == @versus(numerator.exact_value(), d) }
-
-  scaled = numerator.shl(@interval.bits)
-  if scaled.compare(@interval.low.mul(denominator)) <= 0 { return 1 }
-  if scaled.compare(@interval.high.mul(denominator)) >= 0 { return -1 }
-
-  // Within the interval, the polynomial keeps the sign that it starts with until the root.
-  sign = @polynomial.scaled_value(numerator, denominator).sign()
-  sign * @polynomial.scaled_value(@interval.low, @interval.denominator()).sign()
-}
-
-// Rounding and printing them
-
-pub fn Algebraic.floor(self) -> I {
-  claim if I.is_proved { @exact().rounds_to(result.exact_value(), 1, :floor) }
-
-  @floor_times(I.from_int(1))
-}
-
-pub fn Algebraic.ceil(self) -> I {
-  claim if I.is_proved { @exact().rounds_to(result.exact_value(), 1, :ceiling) }
-
-  @round(:ceiling)
-}
-
-pub fn Algebraic.round(self, rounding: Round) -> I {
-  claim if I.is_proved { @exact().rounds_to(result.exact_value(), 1, rounding) }
-
-  @round_times(I.from_int(1), rounding)
-}
-
-// Returns the number in decimal, with this many digits after the point. By default the rest are cut
-// off, so each digit is the number's own. A result of zero has no minus sign.
-pub fn Algebraic.digits(self, places: Size, rounding: Round = :down) -> Text {
-  claim if I.is_proved {
-    any units: I {
-      @exact().rounds_to(units.exact_value(), big.power(10, places), rounding)
-        and result == with_point(units, places)
-    }
-  }
-
-  with_point(@round_times(power(I.from_int(10), u64(places)), rounding), places)
-}
+// Printing them
 
 // Prints as "-3", "22/7" or "1.414213... (a root of x^2 - 2)". It has more than six places if it
 // needs them to be told from another root, so `parse` always reads it back.
@@ -381,50 +280,6 @@ fn Algebraic.digits_unlike(self, other: Algebraic<I>) -> Text {
 fn Algebraic.cell(self, places: Size) -> Cell<I> {
   scale = power(I.from_int(10), u64(places))
   Cell { low: @floor_times(scale), scale }
-}
-
-// Rounds the number times a positive scale.
-fn Algebraic.round_times(self, scale: I, rounding: Round) -> I {
-  spec d = scale.exact_value()
-  claim if I.is_proved and d > 0 { @exact().rounds_to(result.exact_value(), d, rounding) }
-
-  floor = @floor_times(scale)
-  proof floor_gives_rounding(@exact(), floor.exact_value(), d, rounding)
-  if @compare_fraction(floor, scale) == 0 { return floor }
-
-  is_odd = floor.floor_mod(I.from_int(2)).sign() != 0
-  versus_half = @compare_fraction(plus(floor.add(floor), 1), scale.add(scale))
-  if rounds_up(rounding, floor.sign() < 0, is_odd, versus_half) { plus(floor, 1) } else { floor }
-}
-
-// Returns the floor of the number times a positive scale.
-fn Algebraic.floor_times(self, scale: I) -> I {
-  claim @compare_fraction(result, scale) >= 0 and @compare_fraction(plus(result, 1), scale) < 0
-  claim if I.is_proved and scale.exact_value() > 0 {
-    @exact().has_floor(result.exact_value(), scale.exact_value())
-  }
-
-  // Exact comparisons have the last word, so a slip in the estimate can't give a wrong digit.
-  var floor = @estimate_times(scale)
-  loop {
-    if @compare_fraction(plus(floor, 1), scale) >= 0 {
-      floor = plus(floor, 1)
-    } else if @compare_fraction(floor, scale) < 0 {
-      floor = plus(floor, -1)
-    } else {
-      return floor
-    }
-  }
-}
-
-// Returns the floor of the number times a positive scale, or 1 less.
-fn Algebraic.estimate_times(self, scale: I) -> I {
-  if @to_fraction() is some((numerator, denominator)) {
-    return numerator.mul(scale).floor_div(denominator)
-  }
-
-  near = narrow(@polynomial, @interval, scale.bit_length())
-  near.low.mul(scale).floor_div(near.denominator())
 }
 
 // Reading them back

@@ -68,16 +68,6 @@ test "a fraction is kept in lowest terms" {
   expect Real.from_fraction(1, 0) fails Undefined.division_by_zero
 }
 
-test "fractions compare as their cross products do" (a: Int, b: Int, c: Int, d: Int) {
-  if b == 0 or d == 0 { return }
-  x = Real.from_fraction(a, b)
-  y = Real.from_fraction(c, d)
-  order = int(a).mul_int(d).compare(int(c).mul_int(b)) * b.sign() * d.sign()
-  expect x.compare(y) == order and (x == y) == (order == 0)
-  expect x.sign() == a.sign() * b.sign()
-  expect_one_root(x)
-}
-
 test "every real root is found once, in order" (left: Terms, right: Terms) {
   p = poly(left).mul(poly(right)).mul(poly(right))
   if p.is_zero() { return }
@@ -122,49 +112,6 @@ test "a root is the same number when it comes from a polynomial of high degree" 
   expect Real.roots_big(p.coefficients, 128) == Real.roots([-2, 0, 1], limit)
 }
 
-test "closeness never counts as equality" {
-  // These fractions are on either side of √2 in turn, and end up within 10^-300 of it.
-  root_two = Real.roots([-2, 0, 1], limit)[1]
-  var numerator = int(1), denominator = int(1)
-  for step in 0..400 {
-    near = Real.from_fraction_big(numerator, denominator)
-    expect near != root_two and near.compare(root_two) == if step % 2 == 0 { -1 } else { 1 }
-    (numerator, denominator) = (numerator.add(denominator.mul_int(2)), numerator.add(denominator))
-  }
-
-  // Two roots of x^20 - 2(10^9 x - 1)^2 agree to about 99 places.
-  close = Real.roots([-2, 4_000_000_000, -2 * 10.pow(18)].list() + List.filled(17, 0) + [1], limit)
-  expect close.size == 4 and close[1] != close[2] and close[1].compare(close[2]) == -1
-}
-
-test "numbers are in the right order, however many bits they share" {
-  scale = int(1).shl(each(5, 100, 5_000, 20_000, 70_000))
-  root_two = root_of(2)
-  floor = scale.mul(scale).mul_int(2).magnitude.sqrt().to_integer()
-  rising = [
-    Real.from_fraction_big(floor, scale),
-    root_two,
-    Real.from_fraction_big(floor.add_int(1), scale),
-    root_two.add(Real.from_fraction_big(int(1), scale), limit),
-  ]
-
-  for i, lower in rising {
-    for upper in rising[i + 1..] {
-      expect_below(lower, upper)
-      expect_below(upper.neg(), lower.neg())
-    }
-  }
-}
-
-test "two roots of one polynomial are in the right order when they share 9,000 bits" {
-  tiny = root_of(2).div(Real.from_big(int(1).shl(9_000)), limit)
-  third = Real.from_fraction(1, 3)
-  (below, above) = (third.sub(tiny, limit), third.add(tiny, limit))
-  expect below.coefficients() == above.coefficients()
-  expect_below(below, above)
-  expect above.sub(third, limit) == tiny and below.sub(third, limit) == tiny.neg()
-}
-
 test "a number far from zero is found again from its coefficients" {
   far = whole(2).root(3, limit).add(whole(10).pow(10_000), limit)
   expect Real.roots_big(far.coefficients(), limit) == [far]
@@ -179,63 +126,6 @@ test "a constant has no roots, unless it's zero" {
 test "a polynomial above the limit is refused, and zeros at its top don't count" {
   expect Real.roots([-2, 0, 0, 1], 2) fails DegreeTooHigh { degree: 3, max_degree: 2 }
   expect Real.roots([-2, 0, 0, 1, 0, 0], 3).size == 1
-}
-
-test "a fraction rounds as integer division does" {
-  (numerator, denominator, rounding) = (each(-10..11), each(1, 4), each(Round.all))
-  x = Real.from_fraction(numerator, denominator)
-  expect x.round(rounding) == int(numerator).div_rounded(int(denominator), rounding)
-  expect x.floor() == int(numerator.floor_div(denominator))
-  expect x.ceil() == int(numerator.ceil_div(denominator))
-}
-
-test "a square root's digits are those of the integer square root" (n: u32, places: u8) {
-  if n == 0 { return }
-  [negative, positive] = Real.roots([-Int(n), 0, 1], limit) else panic("expected two roots")
-  expected = int(n).mul(int(100).pow(places)).magnitude.sqrt().to_integer()
-  expect big.Integer.parse_decimal(positive.digits(places).replace(".", "")) == expected
-  expect negative.digits(places) == "-{positive.digits(places)}"
-  expect positive.floor() == int(Int(n).isqrt()) and negative.ceil() == int(-Int(n).isqrt())
-}
-
-test "an irrational number rounds as the fractions beside it do" {
-  (n, sign, places) = (each(2, 3, 6, 7, 9_999, 10_100, 10_101), each(-1, 1), each(0, 1, 2, 30))
-  x = Real.roots([-n, 0, 1], limit)[Int(sign > 0)]
-
-  // No rounding changes between two multiples of a half, so the quarter between them rounds alike.
-  halves = int(4 * n).mul(int(100).pow(places)).magnitude.sqrt().to_integer()
-  quarters = halves.mul_int(2).add_int(1).mul_int(sign)
-  for rounding in Round.all {
-    expected = quarters.div_rounded(int(4), rounding)
-    expect big.Integer.parse_decimal(x.digits(places, rounding).replace(".", "")) == expected
-    if places == 0 { expect x.round(rounding) == expected }
-  }
-}
-
-test "a rounding is right just below, at and just above a half" {
-  // This is the square root of 2.5^2 + offset / 10^100.
-  (offset, nearest) = each((-1, 2), (0, 2), (1, 3))
-  huge = int(10).pow(98)
-  roots = Real.roots_big([huge.mul_int(-625).sub_int(offset), int(0), huge.mul_int(100)], limit)
-  expect roots.map(root => root.round(:half_even)) == [int(-nearest), int(nearest)]
-}
-
-test "digits are cut off unless a rounding is given" {
-  x = Real.roots([-1, -1, 0, 0, 0, 1], limit)[0]
-  expect x.digits(20) == "1.16730397826141868425"
-  expect x.digits(20, :half_even) == "1.16730397826141868426"
-  expect Real.from_fraction(-1, 8).digits(2, :half_even) == "-0.12"
-  expect Real.from_fraction(-1, 8).digits(5) == "-0.12500"
-  expect Real.from_fraction(-1, 800).digits(2) == "0.00"
-  expect Real.from_fraction(999, 100).digits(1, :half_up) == "10.0"
-}
-
-test "a floor is right just below and just above an integer" {
-  huge = int(10).pow(100)
-  for (offset, floor) in [(-1, huge.sub_int(1)), (0, huge), (1, huge)] {
-    square = huge.mul(huge).add_int(offset)
-    expect Real.roots_big([square.neg(), int(0), int(1)], limit)[1].floor() == floor
-  }
 }
 
 test "a number prints as a fraction, or as digits and its polynomial" {
@@ -630,13 +520,6 @@ test "an unreadable text says why" {
     "the polynomial has no root with that sign and those digits",
     "several roots have that sign and those digits, so more places are needed",
   ]
-}
-
-test "a small negative number keeps its sign until every digit is cut off" {
-  x = root_of(2).neg().div(whole(10), limit)
-  expect "{x}" == "-0.141421... (a root of 50x^2 - 1)"
-  expect x.digits(0) == "0" and x.digits(0, :floor) == "-1"
-  expect x.floor() == int(-1) and x.ceil() == int(0)
 }
 
 test "places are counted from the point, however many digits come before it" {
