@@ -1,4 +1,7 @@
 // Real algebraic numbers: the real roots of polynomials with integer coefficients, held exactly.
+//
+// This file has the types, and the calls that make a number or take one apart. The other calls are
+// in the parts, each of which begins with its public ones.
 
 pub module
 
@@ -7,6 +10,8 @@ part algebraic/values
 part algebraic/solving
 part algebraic/comparing
 part algebraic/digits
+part algebraic/printing
+part algebraic/reading
 
 import big { Integer }
 import ./cell { Cell }
@@ -231,157 +236,4 @@ fn Algebraic.enclosure(self, bits: Size) -> Interval<I> {
 
 fn check_degree(degree: i128, max_degree: DegreeLimit) {
   if degree > max_degree { fail DegreeTooHigh { degree, max_degree } }
-}
-
-// Printing them
-
-// Prints as "-3", "22/7" or "1.414213... (a root of x^2 - 2)". It has more than six places if it
-// needs them to be told from another root, so `parse` always reads it back.
-pub Algebraic<I: Integral> is Shown {
-  fn text(self) -> Text {
-    if @to_fraction() is some((numerator, denominator)) {
-      below = if denominator.to_int() == 1 { "" } else { "/{denominator.decimal()}" }
-      return "{numerator.decimal()}{below}"
-    }
-
-    "{@printed_digits()}... (a root of {@polynomial})"
-  }
-}
-
-const fewest_places = 6
-
-// Returns an irrational number's sign and digits, up to the first place at which no other root of
-// its polynomial has the same.
-fn Algebraic.printed_digits(self) -> Text {
-  cell = @cell(fewest_places)
-  var digits = cut_off(cell.low, fewest_places)
-  if cell.is_inside(@interval) or cell.most_roots(@polynomial) == 1 { return digits }
-
-  for other in roots_of_factor_near(@polynomial, cell) {
-    if other == self { continue }
-    needed = @digits_unlike(other)
-    if needed.size > digits.size { digits = needed }
-  }
-
-  digits
-}
-
-// Returns the sign and digits up to the first that differs from another irrational number's.
-fn Algebraic.digits_unlike(self, other: Algebraic<I>) -> Text {
-  var places = fewest_places
-  loop {
-    own = cut_off(@cell(places).low, places)
-    shared = own.common_prefix(cut_off(other.cell(places).low, places))
-    if shared.size < own.size { return own[..shared.size + 1] }
-    places *= 2
-  }
-}
-
-fn Algebraic.cell(self, places: Size) -> Cell<I> {
-  scale = power(I.from_int(10), u64(places))
-  Cell { low: @floor_times(scale), scale }
-}
-
-// Reading them back
-
-// Reads "-3", "22/7" or "1.414213... (a root of x^2 - 2)", spaced just as they print. A fraction
-// needn't be in lowest terms. The last form names the one root that has that sign and those digits,
-// cut off at any place, and its polynomial's degree as written counts against the limit.
-pub fn Algebraic.parse(text: Str, max_degree: DegreeLimit) -> Algebraic<I>
-    fails Unreadable | DegreeTooHigh | Undefined {
-  claim if read_number(text) returns form {
-    (fails Unreadable.malformed) == (form is none)
-      and (fails DegreeTooHigh)
-        == (form is some(:root(root)) and root.terms[0].power.exact() > max_degree)
-      and (fails Undefined)
-        == (form is some(:fraction(fraction)) and fraction.denominator.exact() == 0)
-  }
-
-  claim if succeeds { result.degree() <= max_degree }
-  claim if I.is_proved and succeeds and read_number(text) returns some(:root(root)) {
-    result.begins_as(root)
-  }
-
-  written = read_number(text) else fail Unreadable.malformed
-  match written {
-    :fraction(fraction) => named_fraction(fraction)
-    :root(root) => {
-      check_degree(root.degree(), max_degree)
-      named_root(root)
-    }
-  }
-}
-
-// Says that the number has the sign and the digits that were written.
-spec fn Algebraic.begins_as(self, written: WrittenRoot) -> Bool {
-  is_negative = written.whole.is_negative
-  scale = big.power(10, written.places.digits.size)
-  units = written.whole.magnitude.exact() * scale + written.places.exact()
-  (@versus(0, 1) < 0) == is_negative
-    and @exact().rounds_to(if is_negative { -units } else { units }, scale, :down)
-}
-
-fn named_fraction<I: Integral>(written: WrittenFraction) -> Algebraic<I> fails Undefined {
-  if written.denominator.is_zero() { fail Undefined.division_by_zero }
-  quotient(written.numerator.value<I>(), written.denominator.value())
-}
-
-fn named_root<I: Integral>(written: WrittenRoot) -> Algebraic<I> fails Unreadable {
-  claim never (fails Unreadable.malformed)
-  claim if succeeds { result.degree() <= written.degree() }
-  claim if I.is_proved and succeeds { result.begins_as(written) }
-
-  is_negative = written.whole.is_negative
-  scale = written.places.scale<I>()
-  units = written.whole.magnitude.value<I>().mul(scale).add(written.places.value())
-
-  cell = Cell { low: if is_negative { negated(plus(units, 1)) } else { units }, scale }
-  var found: Algebraic<I>? = none
-  for root in roots_near(written.polynomial<I>(), cell) {
-    invariant if found is some(x) { x.degree() <= written.degree() }
-    invariant if I.is_proved and found is some(x) { x.begins_as(written) }
-
-    if not root.has_digits(is_negative, units, scale) { continue }
-    if found is not none { fail Unreadable.several_roots }
-    found = root
-  }
-
-  found else fail Unreadable.no_such_root
-}
-
-// Returns each root once, leaving out the irrational ones that aren't in or beside the cell.
-fn roots_near<I: Integral>(polynomial: Polynomial<I>, cell: Cell<I>) -> List<Algebraic<I>> {
-  claim every root in result { root.degree() <= polynomial.degree() }
-
-  irreducible_factors(polynomial).flat_map(factor => roots_of_factor_near(factor, cell))
-}
-
-fn roots_of_factor_near<I: Integral>(factor: Polynomial<I>, cell: Cell<I>) -> List<Algebraic<I>> {
-  claim every root in result { root.degree() == factor.degree() }
-
-  if factor.degree() == 1 { return [rational(factor)] }
-  cell.isolate_roots_near(factor)
-    .map(interval => checked(factor, interval) else panic("it's isolated"))
-}
-
-// Says whether the number has this sign, and its magnitude times a positive scale has this floor.
-fn Algebraic.has_digits(self, is_negative: Bool, units: I, scale: I) -> Bool {
-  spec n = units.exact_value()
-  spec d = scale.exact_value()
-  claim if I.is_proved and n >= 0 and d > 0 {
-    result
-      == ((@versus(0, 1) < 0) == is_negative
-        and @exact().rounds_to(if is_negative { -n } else { n }, d, :down))
-  } by {
-    is_one_point(@exact(), Fraction { n: 0, d: 1 }, Fraction { n, d })
-  }
-
-  next = plus(units, 1)
-  if is_negative {
-    @sign() < 0
-      and @compare_fraction(negated(units), scale) <= 0
-      and @compare_fraction(negated(next), scale) > 0
-  } else {
-    @compare_fraction(units, scale) >= 0 and @compare_fraction(next, scale) < 0
-  }
 }
