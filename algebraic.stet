@@ -141,7 +141,8 @@ pub fn Algebraic.roots_big(coefficients: [I], max_degree: DegreeLimit) -> List<A
   if polynomial.is_zero() { fail Undefined.zero_polynomial }
   check_degree(polynomial.degree(), max_degree)
 
-  var roots = irreducible_factors(polynomial).flat_map(factor => roots_of_factor(factor))
+  var roots =
+    irreducible_factors(polynomial).flat_map(factor => roots_of_factor(factor, isolate_roots))
   roots.sort_with((a, b) => a.compare(b) < 0)
   roots
 }
@@ -190,11 +191,16 @@ fn quotient<I: Integral>(numerator: I, denominator: I) -> Algebraic<I> {
   rational(resultant.of_fraction(numerator, denominator))
 }
 
-fn roots_of_factor<I: Integral>(factor: Polynomial<I>) -> List<Algebraic<I>> {
+// Returns an irreducible polynomial's root if that's a fraction, and otherwise each root that
+// `search` isolates.
+fn roots_of_factor<I: Integral>(
+  factor: Polynomial<I>,
+  search: fn(Polynomial<I>) -> List<Interval<I>>,
+) -> List<Algebraic<I>> {
   claim every root in result { root.degree() == factor.degree() }
 
   if factor.degree() == 1 { return [rational(factor)] }
-  isolate_roots(factor).map(interval => checked(factor, interval) else panic("it's isolated"))
+  search(factor).map(interval => checked(factor, interval) else panic("it's isolated"))
 }
 
 // The binary places that a search starts with. It doubles them until they're enough.

@@ -24,7 +24,7 @@ fn Algebraic.printed_digits(self) -> Text {
   var digits = cut_off(cell.low, fewest_places)
   if cell.is_inside(@interval) or cell.most_roots(@polynomial) == 1 { return digits }
 
-  for other in roots_of_factor_near(@polynomial, cell) {
+  for other in roots_of_factor(@polynomial, p => cell.isolate_roots_near(p)) {
     if other == self { continue }
     needed = @digits_unlike(other)
     if needed.size > digits.size { digits = needed }

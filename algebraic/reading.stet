@@ -71,15 +71,8 @@ fn named_root<I: Integral>(written: WrittenRoot) -> Algebraic<I> fails Unreadabl
 fn roots_near<I: Integral>(polynomial: Polynomial<I>, cell: Cell<I>) -> List<Algebraic<I>> {
   claim every root in result { root.degree() <= polynomial.degree() }
 
-  irreducible_factors(polynomial).flat_map(factor => roots_of_factor_near(factor, cell))
-}
-
-fn roots_of_factor_near<I: Integral>(factor: Polynomial<I>, cell: Cell<I>) -> List<Algebraic<I>> {
-  claim every root in result { root.degree() == factor.degree() }
-
-  if factor.degree() == 1 { return [rational(factor)] }
-  cell.isolate_roots_near(factor)
-    .map(interval => checked(factor, interval) else panic("it's isolated"))
+  irreducible_factors(polynomial)
+    .flat_map(factor => roots_of_factor(factor, p => cell.isolate_roots_near(p)))
 }
 
 // Says whether the number has this sign, and its magnitude times a positive scale has this floor.

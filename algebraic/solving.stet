@@ -120,7 +120,7 @@ fn solutions<I: Integral>(numbers: [Algebraic<I>], terms: [Term<I>]) -> List<Sol
   eliminated = resultant.of_equation(numbers.map(x => x.polynomial), terms)
   factors = irreducible_factors(eliminated)
   var found = List<Solution<I>>()
-  for root in factors.flat_map(factor => roots_of_factor(factor)) {
+  for root in factors.flat_map(factor => roots_of_factor(factor, isolate_roots)) {
     invariant every kept in found { kept.root.degree() <= eliminated.degree() }
 
     multiplicity = root.multiplicity_in(numbers, terms, factors)
