@@ -28,7 +28,7 @@ import ./proofs/descartes { Fraction }
 import ./proofs/root { Root, floor_gives_rounding, floors_give_order, is_one_point, same_if_inside }
 import ./reduced { Reduced, Term }
 import ./resultant
-import ./rounding { cut_off, rounds_up, with_point }
+import ./rounding { rounds_up, with_point }
 import ./square_free { square_free }
 
 // The one root that a polynomial has in an interval. The polynomial is primitive and irreducible,

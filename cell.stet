@@ -1,15 +1,68 @@
-// Finds the roots that begin with some digits, without telling apart any that don't. That could
-// take far longer, if two of them are very close.
+// A sign and digits, cut off at some place, as a number prints them and a text gives them.
 
-import ./integral { Integral, ceil_div, plus }
+import big
+import ./integral { Integral, ceil_div, negated, plus, power }
 import ./interval { Interval }
 import ./isolate { is_beyond_roots, isolate_roots_in, most_roots }
+import ./notation { Signed }
+import ./numeral { Numeral }
 import ./polynomial { Polynomial }
+import ./rounding { with_point }
 import ./variable { roots_scaled }
 
-// The numbers between low / scale and (low + 1) / scale. If the scale is a power of ten, they're
-// those that have one sign and the same digits to that place.
-pub data Cell<I: Integral> { low: I, scale: I }
+// The numbers that have one sign and the same digits to this many places. They're between
+// low / scale and (low + 1) / scale.
+pub type Cell<I: Integral> { pub readonly low: I, pub readonly scale: I, places: Size }
+  claim if I.is_proved { @scale.exact_value() == big.power(10, @places) }
+
+// `low_at` is given the scale, and returns the cell's low end times that.
+pub fn Cell.new(places: Size, low_at: fn(I) -> I) -> Cell<I> {
+  scale = power(I.from_int(10), u64(places))
+  Cell { low: low_at(scale), scale, places }
+}
+
+// Returns the cell that has these digits before and after the point.
+pub fn Cell.from_digits(whole: Signed, places: Numeral) -> Cell<I> {
+  Cell.new(places.digits.size, scale => {
+    mirrored_if(whole.is_negative, whole.magnitude.value<I>().mul(scale).add(places.value()))
+  })
+}
+
+pub fn Cell.is_negative(self) -> Bool { @low.sign() < 0 }
+
+// A negative cell keeps its sign even if every digit is 0.
+pub Cell<I: Integral> is Shown {
+  fn text(self) -> Text {
+    digits = with_point(mirrored_if(@is_negative(), @low), @places)
+    if @is_negative() { "-{digits}" } else { digits }
+  }
+}
+
+// Turns a cell's `low` into the integer that its digits spell, or back. Digits are cut off toward
+// 0, so a negative cell has those of its high end: -1.4... runs from -15 to -14 tenths.
+fn mirrored_if<I: Integral>(is_negative: Bool, take n: I) -> I {
+  if is_negative { negated(plus(n, 1)) } else { n }
+}
+
+// Returns this cell's sign and digits up to the first place where the other's differ, or none if
+// they never do.
+pub fn Cell.apart_from(self, other: Cell<I>) -> Cell<I>? {
+  require @places == other.places
+
+  if @low.compare(other.low) == 0 { return none }
+  needed = @places.partition_point(places => @low_to(places).compare(other.low_to(places)) == 0)
+  Cell.new(needed, _ => @low_to(needed))
+}
+
+// Returns what `low` would be if the digits were cut off at fewer places.
+fn Cell.low_to(self, places: Size) -> I {
+  @low.floor_div(power(I.from_int(10), u64(@places - places)))
+}
+
+// The roots in a cell
+//
+// These don't tell apart any roots that have other digits. That could take far longer, if two of
+// them are very close.
 
 pub fn Cell.is_inside(self, interval: Interval<I>) -> Bool {
   rough = @rounded_out(interval.bits)

@@ -4,6 +4,29 @@ import ./isolate { isolates }
 import ./resultant { of_fraction, of_product, of_sum }
 import ./sturm { count_roots }
 
+fn cell_from(low: Integer, places: Size) -> Cell<Integer> { Cell<Integer>.new(places, _ => low) }
+
+fn written(text: Str) -> Cell<Integer> {
+  (whole, some(places)) = text.trim_prefix("-").cut('.') else panic("it has a point")
+  signed = Signed { is_negative: text.starts_with("-"), magnitude: Numeral { digits: whole.bytes } }
+  Cell.from_digits(signed, Numeral { digits: places.bytes })
+}
+
+test "a cell prints the digits that it's read from, which are those of its end nearer to 0" {
+  (text, low) = each(("1.4", 14), ("-1.4", -15), ("0.00", 0), ("-0.00", -1), ("-9.99", -1_000))
+  expect written(text).low == int(low) and "{written(text)}" == text
+}
+
+fn digits_apart(own: Str, other: Str) -> Text? { "{try written(own).apart_from(written(other))}" }
+
+test digits_apart {
+  "1.41421", "1.41521"   => some("1.414")
+  "-1.41421", "-1.41420" => some("-1.41421")
+  "0.49999", "0.50000"   => some("0.4")
+  "-0.00001", "-0.00010" => some("-0.0000")
+  "1.41421", "1.41421"   => none
+}
+
 // Counts the roots that are in both the interval and the cell.
 fn count_shared(p: Polynomial<Integer>, interval: Interval<Integer>, cell: Cell<Integer>) -> Int {
   var low = interval.low.mul(cell.scale), high = interval.high.mul(cell.scale)
@@ -19,9 +42,10 @@ test "each root in a cell gets its own interval" (constant: Small, terms: Terms,
   // The roots gather around sixths / 6, which may be the end of a cell or inside one.
   shrunk = of_product(irreducible(constant, terms, 0), of_fraction(int(1), int(10).pow(each(1, 9))))
   p = of_sum(shrunk, of_fraction(int(sixths), int(6)))
-  scale = int(10).pow(each(1, 6, 9))
+  places = each(1, 6, 9)
+  scale = int(10).pow(places)
   for step in -1..=1 {
-    cell = Cell { low: scale.mul_int(sixths).floor_div(int(6)).add_int(step), scale }
+    cell = cell_from(scale.mul_int(sixths).floor_div(int(6)).add_int(step), places)
     intervals = cell.isolate_roots_near(p)
     expect intervals.sum(interval => count_shared(p, interval, cell))
       == count_roots(p.coefficients, cell.low, cell.low.add_int(1), scale)
@@ -38,13 +62,13 @@ test "each root in a cell gets its own interval" (constant: Small, terms: Terms,
 test "a cell is inside an interval just when both its ends are" {
   (low, start, width) = (each(-11..11), each(-4..4), each(1, 2))
   interval = Interval { low: int(start), high: int(start + width), bits: 2 }
-  expect Cell { low: int(low), scale: int(10) }.is_inside(interval)
+  expect cell_from(int(low), places: 1).is_inside(interval)
     == (4 * low >= 10 * start and 4 * (low + 1) <= 10 * (start + width))
 }
 
 test "a cell far beyond every root is refused without a search" {
   // The rule of signs would need integers of 200 million digits here.
   p = poly([-2].list() + List.filled(1_999, 0) + [1])
-  cell = Cell { low: int(each(-1, 1)).shl(330_000), scale: int(each(10, 1_000_000)) }
+  cell = cell_from(int(each(-1, 1)).shl(330_000), places: each(1, 6))
   expect cell.isolate_roots_near(p).is_empty()
 }

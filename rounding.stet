@@ -1,6 +1,6 @@
 // The decisions in rounding a number and writing its digits.
 
-import ./integral { Integral, magnitude, negated, plus }
+import ./integral { Integral, magnitude }
 
 // Says whether a number that's strictly between two integers goes to the upper one. `versus_half`
 // is -1, 0 or 1, as the number is below, at or above the point halfway between them.
@@ -24,11 +24,4 @@ pub fn with_point<I: Integral>(units: I, places: Size) -> Text {
   digits = magnitude(units).decimal().pad_start(places + 1, '0')
   point = digits.size - places
   "{sign}{digits[..point]}.{digits[point..]}"
-}
-
-// Writes the sign and digits of any number strictly between floor / 10^places and the next such
-// fraction. A negative number keeps its sign even if every digit is 0.
-pub fn cut_off<I: Integral>(floor: I, places: Size) -> Text {
-  if floor.sign() >= 0 { return with_point(floor, places) }
-  "-{with_point(negated(plus(floor, 1)), places)}"
 }

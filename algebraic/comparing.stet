@@ -71,3 +71,26 @@ fn Algebraic.compare_fraction(self, numerator: I, denominator: I) -> Int {
   sign = @polynomial.scaled_value(numerator, denominator).sign()
   sign * @polynomial.scaled_value(@interval.low, @interval.denominator()).sign()
 }
+
+// Says whether the number has the cell's sign and digits. Of a cell's two ends only the one nearer
+// to 0 does, and 0 itself has no minus sign.
+fn Algebraic.is_in(self, cell: Cell<I>) -> Bool {
+  spec low = cell.low.exact_value()
+  spec d = cell.scale.exact_value()
+  claim if I.is_proved {
+    result
+      == ((@versus(0, 1) < 0) == (low < 0)
+        and @exact().rounds_to(if low < 0 { low + 1 } else { low }, d, :down))
+  } by {
+    is_one_point(@exact(), Fraction { n: 0, d: 1 }, Fraction { n: low, d })
+  }
+
+  high = plus(cell.low, 1)
+  if cell.is_negative() {
+    @sign() < 0
+      and @compare_fraction(high, cell.scale) <= 0
+      and @compare_fraction(cell.low, cell.scale) > 0
+  } else {
+    @compare_fraction(cell.low, cell.scale) >= 0 and @compare_fraction(high, cell.scale) < 0
+  }
+}

@@ -11,7 +11,7 @@ pub Algebraic<I: Integral> is Shown {
       return "{numerator.decimal()}{below}"
     }
 
-    "{@printed_digits()}... (a root of {@polynomial})"
+    "{@printed_cell()}... (a root of {@polynomial})"
   }
 }
 
@@ -19,32 +19,27 @@ const fewest_places = 6
 
 // Returns an irrational number's sign and digits, up to the first place at which no other root of
 // its polynomial has the same.
-fn Algebraic.printed_digits(self) -> Text {
-  cell = @cell(fewest_places)
-  var digits = cut_off(cell.low, fewest_places)
-  if cell.is_inside(@interval) or cell.most_roots(@polynomial) == 1 { return digits }
+fn Algebraic.printed_cell(self) -> Cell<I> {
+  var cell = @cell(fewest_places)
+  if cell.is_inside(@interval) or cell.most_roots(@polynomial) == 1 { return cell }
 
-  for other in roots_of_factor(@polynomial, p => cell.isolate_roots_near(p)) {
-    if other == self { continue }
-    needed = @digits_unlike(other)
-    if needed.size > digits.size { digits = needed }
+  neighbors = roots_of_factor(@polynomial, p => cell.isolate_roots_near(p))
+  for other in neighbors {
+    if other != self and other.is_in(cell) { cell = @cell_without(other) }
   }
 
-  digits
+  cell
 }
 
-// Returns the sign and digits up to the first that differs from another irrational number's.
-fn Algebraic.digits_unlike(self, other: Algebraic<I>) -> Text {
+// Returns the sign and digits up to the first that differs from another irrational number's. The
+// two have to agree to `fewest_places`.
+fn Algebraic.cell_without(self, other: Algebraic<I>) -> Cell<I> {
   var places = fewest_places
   loop {
-    own = cut_off(@cell(places).low, places)
-    shared = own.common_prefix(cut_off(other.cell(places).low, places))
-    if shared.size < own.size { return own[..shared.size + 1] }
     places *= 2
+    if @cell(places).apart_from(other.cell(places)) is some(cell) { return cell }
   }
 }
 
-fn Algebraic.cell(self, places: Size) -> Cell<I> {
-  scale = power(I.from_int(10), u64(places))
-  Cell { low: @floor_times(scale), scale }
-}
+// Returns the cell that an irrational number is in.
+fn Algebraic.cell(self, places: Size) -> Cell<I> { Cell.new(places, scale => @floor_times(scale)) }

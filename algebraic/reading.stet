@@ -49,17 +49,13 @@ fn named_root<I: Integral>(written: WrittenRoot) -> Algebraic<I> fails Unreadabl
   claim if succeeds { result.degree() <= written.degree() }
   claim if I.is_proved and succeeds { result.begins_as(written) }
 
-  is_negative = written.whole.is_negative
-  scale = written.places.scale<I>()
-  units = written.whole.magnitude.value<I>().mul(scale).add(written.places.value())
-
-  cell = Cell { low: if is_negative { negated(plus(units, 1)) } else { units }, scale }
+  cell = Cell<I>.from_digits(written.whole, written.places)
   var found: Algebraic<I>? = none
   for root in roots_near(written.polynomial<I>(), cell) {
     invariant if found is some(x) { x.degree() <= written.degree() }
     invariant if I.is_proved and found is some(x) { x.begins_as(written) }
 
-    if not root.has_digits(is_negative, units, scale) { continue }
+    if not root.is_in(cell) { continue }
     if found is not none { fail Unreadable.several_roots }
     found = root
   }
@@ -73,26 +69,4 @@ fn roots_near<I: Integral>(polynomial: Polynomial<I>, cell: Cell<I>) -> List<Alg
 
   irreducible_factors(polynomial)
     .flat_map(factor => roots_of_factor(factor, p => cell.isolate_roots_near(p)))
-}
-
-// Says whether the number has this sign, and its magnitude times a positive scale has this floor.
-fn Algebraic.has_digits(self, is_negative: Bool, units: I, scale: I) -> Bool {
-  spec n = units.exact_value()
-  spec d = scale.exact_value()
-  claim if I.is_proved and n >= 0 and d > 0 {
-    result
-      == ((@versus(0, 1) < 0) == is_negative
-        and @exact().rounds_to(if is_negative { -n } else { n }, d, :down))
-  } by {
-    is_one_point(@exact(), Fraction { n: 0, d: 1 }, Fraction { n, d })
-  }
-
-  next = plus(units, 1)
-  if is_negative {
-    @sign() < 0
-      and @compare_fraction(negated(units), scale) <= 0
-      and @compare_fraction(negated(next), scale) > 0
-  } else {
-    @compare_fraction(units, scale) >= 0 and @compare_fraction(next, scale) < 0
-  }
 }
