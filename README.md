@@ -1,7 +1,16 @@
 # algebraic
-Exact real algebraic numbers for Stet: fractions, cube roots, nested roots, and the solutions of equations that have no formula. Each number is a polynomial with integer coefficients, together with an interval that holds just one of its roots. Equality is decided exactly, and so are comparisons, floors and decimal digits.
+This package lets a Stet program calculate exactly with fractions, cube roots, nested roots and the solutions of equations that have no formula. It's for work such as exact geometry, where you need to know whether two lengths are equal, and not just close. Each number is a polynomial with integer coefficients, together with an interval that holds just one of its roots. Equality is decided exactly, and so are comparisons, floors and decimal digits.
 
-Add it to a program with `stet add PATH/TO/THIS/FOLDER local/algebraic`.
+## A first program
+Make a program, and add the package to it:
+
+```sh
+stet new exact tool empty
+cd exact
+stet add PATH/TO/THIS/FOLDER local/algebraic
+```
+
+Replace src/main.stet with the code below, and run it with `stet run`. The comments show what it prints. For heavy work, use `stet build`, which writes an optimized program to tmp/main.
 
 ```stet
 import local/algebraic { Real }
@@ -24,7 +33,7 @@ fn main() {
 }
 ```
 
-Numbers can go back into polynomials and equations. This finds where the line x = ∛4 meets the curve x^3 - 3xy + y^3 = 0:
+The next two programs run in the same way. Numbers can go back into polynomials and equations, and this one finds where the line x = ∛4 meets the curve x^3 - 3xy + y^3 = 0:
 
 ```stet
 import local/algebraic { Real }
@@ -123,78 +132,54 @@ Degrees multiply, and the time grows with them. So each call that could raise a 
 | `solve` | the equation's degree times every coefficient's, once zeros at the top are dropped. Equal coefficients each count |
 | `solve_curve` | the degree of x times the highest power of y, as the curve is written |
 
-Each result is then reduced to its minimal polynomial, so degrees fall again when terms cancel. To square a number, use `pow(2)`, which never raises its degree. Nor do `value_of` and `ratio_of`, so they take no limit.
+Each result is then reduced to its minimal polynomial, so degrees fall again when terms cancel. That comes too late for the limit, so √2 × √2 is refused under a limit of 3. To square a number, use `pow(2)`, which never raises its degree. Nor do `value_of` and `ratio_of`, so they take no limit.
+
+**Don't use a huge limit, such as the largest Int, to mean "no limit".** It lets a short text or a root's index panic or use up the memory.
+
+Nothing limits the size of a number or its coefficients. So if an exponent, a count of places, a polynomial's length, an integer or a text comes from outside, limit that yourself.
 
 ## Speed
-The limit doesn't bound the size of coefficients, so if an exponent, a count of places, a polynomial's length, an integer or a text comes from outside, limit that yourself.
+In an optimized build, adding two square roots takes about 50 µs, a sum of seven (degree 128) takes 0.3 s, and a million digits of √2 take under a second. `value_of` and `ratio_of` take about as long as working step by step, and far less if the number appears more than once. Reading a number usually takes about as long as factoring its polynomial.
 
-These times are a guide. Here `daily` is a daily interest rate, the 365th root of 1.0437.
+These kinds of call are slow. In the examples, `daily` is a daily interest rate, the 365th root of 1.0437.
 
-| Call | Time |
+| A call is slow if | For example |
 |-|-|
-| Adding two square roots | 50 µs |
-| A sum of seven square roots (degree 128), or reading it back | 0.3 s |
-| A million digits of √2, or reading them | under 1 s |
-| An equation whose coefficients are six different square roots (degree 320) | 0.4 s |
-| The 1000th root of 2 | 10 s |
-| The value of 30 terms at a number of degree 9 | 0.1 ms, where step by step takes 0.2 s |
-| The value of 730 terms at `daily`, equal or not | 3 to 4 s |
-| `daily` to the power 10950, which is a fraction | under 1 ms |
-| `daily` to the power 10951 | 3 s |
-| The ratio of 1 to x - 1 at `daily` | 0.1 s, as step by step does |
-| The ratio of 2x to 1 + x^2 at `daily` | 0.3 s |
-
-`value_of` and `ratio_of` take about as long as adding, multiplying and dividing step by step, or less. They gain most if the number appears more than once, since step by step then builds a polynomial of its degree squared.
-
-Printing is usually quicker than making the number was. Reading takes about as long as factoring the text's polynomial, and roots that have other digits don't add to that, however close together they are.
-
-Some calls are still slow:
-- **Reading or printing where roots crowd at those very digits,** since they have to be told apart. Complex roots count too, and a tiny number's roots often crowd at `0.000000`. Printing 2^(1/8) + 3^(1/8) / 10^1000 takes 9 s. x^64 - 2(10^300 x - 1)^2 has two roots near 10^-300 that are about 10^-9900 apart. Printing one of those takes a minute or two, and so does refusing a text of under 1 KB that gives them as `0.000000...`.
-- **A calculation whose answer has other roots very close to it.** Making 2^(1/8) + 3^(1/8) / 10^1000 takes 16 s. A quartic whose coefficients are four square roots takes over a minute if its constant is scaled by 10^-300.
-- **A long polynomial, if the answer's coefficients are long.** At `daily`, ten years of terms take 15 s and thirty take 40 s, and a ratio of two lists of 730 terms takes 9 s. At the root of x^9 - x - 1, 100,000 terms take under a second, but at a tenth of that number they take 20 s. At such a low degree, the time grows with the square of the length, zeros included, so use `pow` for a single high power.
-- **Reading a number of high degree with long coefficients.** The value of 730 unequal terms at `daily` prints as 1.3 MB, which takes 13 s to read.
-- **A power at a high degree, if the number's polynomial has many terms.** `daily` + 1 to the power 101 takes 40 s, where `value_of` gives it in 5 s.
-- **An equation or a curve at a high degree.** Solving (x - 1)y = 1 at `daily` takes 7 s, so use `ratio_of` for a line.
-- **Long integers of your own type, if it leaves out `bit_length`.** `daily` to the power 10951 then takes 30 s.
+| It works at a degree in the hundreds or more. | The 1000th root of 2 takes up to 10 s, and the value of 730 terms at `daily` takes 3 to 4 s. |
+| It raises a number of high degree to a power, and that number's polynomial has many terms. | `daily` + 1 to the power 101 takes 40 s, where `value_of` takes 5 s. |
+| It solves an equation or a curve at a high degree. | (x - 1)y = 1 at `daily` takes 7 s, where `ratio_of` takes 0.1 s. |
+| It's given a long polynomial, and the answer has long coefficients. | Thirty years of terms at `daily` take 40 s. Zeros count too, so at a low degree, use `pow` for a single high power. |
+| It reads a number of high degree with long coefficients. | A text of 1.3 MB at degree 365 takes 13 s. |
+| Its answer has other roots very close to it. | 2^(1/8) + 3^(1/8) / 10^1000 takes 16 s, and a quartic with one tiny irrational coefficient can take over a minute. |
+| It reads or prints digits at which several roots crowd, real or complex. A tiny number's often do. | x^64 - 2(10^300 x - 1)^2 has two roots near 10^-300. Printing one takes a minute or two, and so does refusing a text of under 1 KB that gives them as `0.000000...`. |
+| It uses long integers of your own type, which leaves out `bit_length`. | `daily` to the power 10951 then takes 30 s, where `Real` takes 3 s. |
 
 ## Your own integer type
 `Real` is `Algebraic<big.Integer>`. For another type, give it a line for `Integral`, and use `Algebraic<YourType>`. The line needs `from_int`, `to_int`, `decimal`, `sign`, `add`, `sub`, `mul` and `floor_div`. integral.stet describes them, along with five more that you can supply for speed, and its line for `big.Integer` is an example. Leave out `is_proved` and `exact_value`, which are only for proofs. Import the trait with `import local/algebraic/integral { Integral }`.
 
-The type should have no bound, since even small calculations pass through large integers. If it has one, it must panic when it overflows, and never wrap.
+The type should have no bound, since even small calculations pass through large integers. **Even i128 is too small,** since it overflows on √2 + √3. A type that does have a bound must panic when it overflows, and never wrap.
 
-## What's proved, and what isn't
-In short, comparing, rounding and the degree limit are proved. That a calculation, an equation or a text gives the right number is mostly only tested.
+## What's proved, and what's only tested
+Comparing, rounding and the degree limit are proved. That a calculation, an equation or a text gives the right number is mostly only tested.
 
-The proofs are for `Real`, and for calls that end without a panic. Using your own integer type is only tested. In the proofs, a number is the point in its interval where its polynomial changes sign (proofs/root.stet).
+The proofs are for `Real`, and for calls that end without a panic. In them, a number is the point in its interval where its polynomial changes sign. `stet prove --list-claims` lists every claim, and these are the main ones:
+- **Order is exact.** `compare` and `sign` are right however close the numbers are, and two numbers are `==` only if they're the same number.
+- **Rounding is exact.** `floor`, `ceil`, `round` and `digits` round correctly in every mode, though writing the result as text is only tested.
+- **The degree limit holds.** A calculation, equation or curve is refused exactly when the degree that it would build is above the limit, and before it builds a resultant or factors anything. No result is above the limit, and `pow`, `neg`, `reciprocal`, `value_of` and `ratio_of` never raise a degree.
+- **Only a call that has no answer is undefined.** Within the limit, a calculation, equation or curve fails with `Undefined` exactly when it has no answer. For a ratio or a curve, that relies on `sign_of`, which is only tested.
+- **Checking a text's form always ends, and never panics.** That it takes the text apart correctly is only tested. Provided that it does, `parse` keeps to the limit, refuses malformed or over-limit text before making its digits into big integers, and only gives a root that has the sign and digits that were written.
 
-**Proved:**
-- `compare` and `sign` give the right one of -1, 0 and 1, however close the numbers are.
-- Two numbers are `==` only if they're the same number, so closeness never counts. The same number reached in two ways is `==` if both give it the same polynomial. That they always do is only tested.
-- `floor`, `ceil`, `round` and `digits` round correctly, in every mode and to the last place. Writing the rounded value out as text is only tested.
-- `add`, `sub`, `mul`, `div`, `sqrt`, `root`, `roots`, `solve`, `solve_curve` and their `_big` forms are refused for their degree exactly when the degree that they'd build (see the table above) is over the limit, and never return a number whose degree is above the limit.
-- A call that's refused for its degree hasn't begun to build its resultant, or to factor anything, and a refused `solve_curve` hasn't put x into any polynomial. A refused `add`, `sub`, `mul`, `div`, `sqrt` or `root` hasn't added, subtracted, multiplied or divided any big integers.
-- `from_fraction`, `from_fraction_big`, `div`, `reciprocal`, `pow`, `sqrt`, `root`, `roots`, `roots_big` and `solve` fail with `Undefined` exactly when they have no answer, unless they're refused for their degree.
-- `ratio_of` fails exactly when `sign_of` gives 0 for its lower polynomial. `solve_curve` fails with `Undefined` exactly when `sign_of` gives 0 for all of its polynomials, unless it's refused for its degree. That `sign_of` is right is only tested.
-- `pow`, `neg`, `reciprocal`, `value_of` and `ratio_of` never raise a degree.
-- If `add`, `mul`, `neg` or `reciprocal` returns a number whose degree is above 1, the true result is somewhere in that number's interval. The same goes for `sub` and `div`, provided that `neg` and `reciprocal` are right. The proof puts no bound on the interval's width, so only tests show that the number equals the true result.
-- The first step of `parse`, which checks a text's form, always ends and never panics. That it accepts the right texts, and picks out their signs, digits and terms correctly, is only tested. Provided that it does:
-  - `parse` is refused for its degree exactly when the highest power is above the limit, fails with `Undefined` exactly when the denominator is 0, and never returns a number whose degree is above the limit.
-  - Text that's malformed or above the limit is refused before any of its digits are made into a big integer, and before its polynomial is built.
-  - A number that's read from a text like `1.414213... (a root of x^2 - 2)` has the sign and the digits that were written.
+That a number's interval holds just one root is checked on every call that makes one, by Descartes' rule of signs. It's proved that no call skips the check, and that passing it means that the polynomial changes sign exactly once there.
 
-**Checked on every call,** with a proof that no path skips the check:
-- A number is only made once Descartes' rule of signs shows that its interval has one root. Passing that check is proved to mean that the polynomial changes sign exactly once there, and that no other fraction there is a root. The proof leaves out an irrational root where the polynomial only touches 0, which a minimal polynomial can't have.
+The rest is only tested:
+- Making a number, arithmetic, powers, roots, values, signs and ratios give the right answer.
+- `roots`, `solve` and `solve_curve` find each root once and in order, with the right multiplicity, and none of a related equation.
+- Each number has its minimal polynomial, so the same number reached in two ways is `==`. If it had two different ones, `==` would be false and `compare` would never end.
+- A number prints the fewest places that it needs, and reads back as itself. `parse` gives the number that a text names, and fails if there's none or several.
+- `coefficients`, `bounds` and `to_fraction` are right, and so is the degree or reason that a failure gives.
+- Calls end, don't panic, and work with your own integer type.
 
-**Only tested:**
-- That each number's polynomial is minimal, with no factor left to remove, and that the same number always gets the same one. If equal numbers got different ones, `==` would be false and `compare` would never end. The tests use polynomials whose factors are known, up to degree 262, and try the worst rounding errors that factoring has to allow for.
-- That arithmetic has the right polynomial, which takes resultants and the choice among their factors, and that a result which is a fraction is right.
-- That `abs`, `pow`, `sqrt` and `root` give the right number.
-- That `from_int`, `from_fraction` and their `_big` forms make the number that they're given, and that `roots` finds each root once and in order.
-- That `value_of`, `sign_of` and `ratio_of` give the right answer, and 0 only when it truly is. From degree 16 up, values and ratios are built modulo many small primes (chinese.stet), and the tests try both sides of that.
-- That `solve` and `solve_curve` find each root once and in order, with the right multiplicity, and none of a related equation. They decide that in exact integers, by Rouché's theorem (disc.stet).
-- That `parse` gives the fraction that was written, or a root of the polynomial that was written, and that it fails with `no_such_root` or `several_roots` just when it should.
-- How a number prints, that it has the fewest places that it needs, and that its text reads back as the same number.
-- `coefficients`, `bounds`, `to_fraction`, and which degree or reason a failure gives.
-- That every call ends, and doesn't panic, and how long it takes.
+The tests compare with Sturm's theorem, Sylvester's determinant, step-by-step arithmetic, known factors and identities, and digits from Python.
 
-The tests compare with Sturm's theorem, Sylvester's determinant, integer square roots, step-by-step arithmetic, equations whose factors are known, known identities and digits from Python.
+## Working on the package
+The public calls are in algebraic.stet and its parts in algebraic/. A calculation builds a polynomial (resultant.stet), factors it (factoring/), and narrows an interval until one root is left (narrow.stet and isolate.stet). To check a change, run `stet prove --thorough`, and then `stet test --thorough --scripts`.
