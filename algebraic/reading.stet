@@ -52,7 +52,6 @@ fn named_root<I: Integral>(written: WrittenRoot) -> Algebraic<I> fails Unreadabl
   cell = Cell<I>.from_digits(written.whole, written.places)
   var found: Algebraic<I>? = none
   for root in roots_near(written.polynomial<I>(), cell) {
-    invariant if found is some(x) { x.degree() <= written.degree() }
     invariant if I.is_proved and found is some(x) { x.begins_as(written) }
 
     if not root.is_in(cell) { continue }

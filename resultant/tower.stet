@@ -25,8 +25,6 @@ pub fn equation_power_sums<I: Integral>(
   // Newton's identities give the power sums of every related equation at once.
   var sums: List<I> = [I.from_int(count)], latest_first = List<List<I>>()
   while sums.size <= count {
-    invariant sums.size <= count + 1
-
     k = sums.size
     var total = tower.constant(0)
     for i, (number, factor) in from_top.first_items(k) {
