@@ -166,7 +166,7 @@ The proofs are for `Real`, and for calls that end without a panic. In them, a nu
 - **Order is exact.** `compare` and `sign` are right however close the numbers are, and two numbers are `==` only if they're the same number.
 - **Rounding is exact.** `floor`, `ceil`, `round` and `digits` round correctly in every mode, though writing the result as text is only tested.
 - **The degree limit holds.** A calculation, equation or curve is refused exactly when the degree that it would build is above the limit, and before it builds a resultant or factors anything. No result is above the limit, and `pow`, `neg`, `reciprocal`, `value_of` and `ratio_of` never raise a degree.
-- **Only a call that has no answer is undefined.** Within the limit, a calculation, equation or curve fails with `Undefined` exactly when it has no answer. For a ratio or a curve, that relies on `sign_of`, which is only tested.
+- **What's undefined fails.** Within the limit, a calculation, equation or curve fails with `Undefined` exactly in the three cases under "Calls". For a ratio or a curve, that relies on `sign_of`, which is only tested.
 - **Checking a text's form always ends, and never panics.** That it takes the text apart correctly is only tested. Provided that it does, `parse` keeps to the limit, refuses malformed or over-limit text before making its digits into big integers, and only gives a root that has the sign and digits that were written.
 
 That a number's interval holds just one root is checked on every call that makes one, by Descartes' rule of signs. It's proved that no call skips the check, and that passing it means that the polynomial changes sign exactly once there.

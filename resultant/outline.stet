@@ -36,8 +36,8 @@ pub fn Outline.of_value(p: Polynomial<I>, q: Reduced<I>) -> Outline<I> {
   Outline.of_factors(p, u64(max(q.written.degree(), 0)), factor_bits: q.written.norm().bit_length())
 }
 
-// There's a factor for each root of p, whose norm is at most 2^factor_bits *
-// max(1, |root|)^exponent.
+// There's a factor for each root of p, whose norm is at most
+// 2^factor_bits * max(1, |root|)^exponent.
 fn Outline.of_factors(p: Polynomial<I>, exponent: u64, factor_bits: Size) -> Outline<I> {
   Outline {
     degree: p.degree(),
