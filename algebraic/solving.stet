@@ -119,8 +119,13 @@ fn solutions<I: Integral>(numbers: [Algebraic<I>], terms: [Term<I>]) -> List<Sol
   // The resultant has the roots of the related equations too, whose multiplicity here is 0.
   eliminated = resultant.of_equation(numbers.map(x => x.polynomial), terms)
   factors = irreducible_factors(eliminated)
+  roots = factors.flat_map(factor => roots_of_factor(factor, isolate_roots))
+
+  // Without this step, the search runs past its limit in an importer's program.
+  prove every root in roots { root.degree() <= eliminated.degree() }
+
   var found = List<Solution<I>>()
-  for root in factors.flat_map(factor => roots_of_factor(factor, isolate_roots)) {
+  for root in roots {
     invariant every kept in found { kept.root.degree() <= eliminated.degree() }
 
     multiplicity = root.multiplicity_in(numbers, terms, factors)
